@@ -1,8 +1,9 @@
 // Who is calling, and which rows they may reach. A statement takes each table from one of these
 // functions, so a handler can only write what its caller may.
 
+import json { Json }
 import keys
-import sql
+import sql { Row }
 import server/auth
 import server/http { Staff }
 import server/row_ids { Id }
@@ -12,15 +13,43 @@ import server/tables
 
 // In order of rank, since the server library knows a role by its number.
 pub type Role = librarian | cataloger | admin
+pub Role is Json
+pub Role is Row
 
 pub type Admin = Staff<Text>
 
+// A migration adds this account.
+const admin_id: Str = "1"
+
+data Account is Row { id: Int, role: Role, library_id: LibraryId? }
+
+// The first admin's token is a setting. Every other is stored, as its hash.
 pub fn sign_in(request: http.SignInRequest, admin_token: keys.Key) -> auth.SignIn<Text> {
   proof = auth.verify_key("ADMIN_TOKEN", request.bearer(), admin_token) catch e {
     return auth.key_unavailable(e)
   }
 
-  auth.by_proof(proof, Int(Role.admin))
+  if proof is not none {
+    return auth.by_proof_lookup(proof, _ => :found(copy admin_id, Int(Role.admin)))
+  }
+
+  auth.by_hash(request.bearer(), hash => {
+    account = Accounts.whole().find_by_token<Account>("token_hash", hash) else return :unknown
+    :found("{account.id}", Int(account.role))
+  })
+}
+
+// ## Accounts
+
+pub type Accounts {}
+
+Accounts is tables.OfMember {
+  name = "account"
+  member_column = "id"
+}
+
+pub fn accounts(admin: Admin) -> sql.Writable<Accounts, sql.Everyone> {
+  Accounts.whole().for_staff(admin)
 }
 
 // ## Libraries
@@ -33,5 +62,7 @@ pub Libraries is row_ids.Table {
   Key = Int
   fn column() -> row_ids.Column { Libraries.whole().ids_in("id") }
 }
+
+pub fn libraries() -> sql.Rows<Libraries> { Libraries.rows().read_only() }
 
 pub fn libraries_to_edit(_: Admin) -> sql.Writable<Libraries, sql.Everyone> { Libraries.rows() }

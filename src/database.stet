@@ -14,5 +14,19 @@ pub Migrations is db.Schema {
       "create_library",
       "create table library (id bigserial primary key, name text not null unique)",
     ),
+    db.step(
+      "create_account",
+      """
+        create table account (
+          id bigserial primary key,
+          name text not null,
+          role text not null,
+          library_id bigint references library,
+          token_hash bytea unique,
+          constraint only_librarians_have_libraries
+            check ((role = 'librarian') = (library_id is not null)));
+        insert into account (name, role) values ('admin', 'admin')
+        """,
+    ),
   ]
 }

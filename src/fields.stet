@@ -1,5 +1,9 @@
-// The kinds of text that requests may hold. Each is tested as its request is read.
+// The kinds of value that requests may hold. Each is tested as its request is read.
 import unicode
+import server/owned
+
+// A list's `after` and `limit`, from the query string.
+pub type Paging = owned.Wanted<100>
 
 // The name of a library or an account.
 pub type Name = Text

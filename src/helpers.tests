@@ -1,5 +1,6 @@
 // What the scenes share. A scene runs the real server beside an empty database, on a simulated
 // network and clock.
+import json
 import server/db { Schema }
 import server/scenarios { Reply, TestClient, as_user }
 import server/test_db
@@ -20,3 +21,21 @@ pub fn admin() -> TestClient { with_token("admin", admin_token) }
 
 // The status and code of a refusal, as in "409 name_taken".
 pub fn refusal(reply: Reply) -> Text { "{reply.status()} {reply.text_at("code")}" }
+
+// A library, with a client for one of its librarians.
+pub data Branch { id: Int, desk: TestClient }
+
+pub fn new_library(name: Str) -> Branch {
+  id = admin().post("/libraries", json.object().put("name", name).finish()).int_at("id")
+  account = json.object().put("name", name).put("role", "librarian").put("library_id", id)
+  Branch { id, desk: new_account(name, account.finish()) }
+}
+
+pub fn new_cataloger() -> TestClient {
+  new_account("cataloger", `{"name":"Cat","role":"cataloger"}`)
+}
+
+fn new_account(name: Str, body: Str) -> TestClient {
+  id = admin().post("/accounts", body).int_at("id")
+  with_token(name, admin().post("/accounts/{id}/token", "").text_at("token"))
+}

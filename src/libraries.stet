@@ -2,13 +2,16 @@
 import error
 import json { Json }
 import sql { Row }
-import server/db { Tx }
-import server/http { Created }
+import server/db { Page, Tx }
+import server/http { Created, SignedIn }
 import server/verbs { Verbs }
 import ./access { Admin, LibraryId }
-import ./fields { Name }
+import ./fields { Name, Paging }
 
-pub fn add_routes(edit router: http.Router<Text>) { router.change("POST /libraries", add_library) }
+pub fn add_routes(edit router: http.Router<Text>) {
+  router.change("POST /libraries", add_library)
+  router.read("GET /libraries", list_libraries)
+}
 
 pub data Library is Json, Row { id: LibraryId, name: Text }
 data NewLibrary is Json { name: Name }
@@ -19,4 +22,15 @@ fn add_library(admin: Admin, edit tx: Tx, new: NewLibrary) -> Created<Library> {
     on conflict (name) do nothing returning *
     """)
   Created(added else fail error.conflict("A library has that name already.", code: "name_taken"))
+}
+
+fn list_libraries(_: SignedIn<Text>, paging: Paging) -> Page<Library> {
+  db.page<Library>(access.libraries(), "id", paging.page())
+}
+
+// For an id that came in a request's body.
+pub fn check_exists(edit tx: Tx, id: LibraryId) {
+  if tx.find<Library>(access.libraries(), id) is none {
+    fail error.new(422, "There's no library {id.value}.", code: "unknown_library")
+  }
 }

@@ -12,9 +12,11 @@ import server/http
 import ./access { Role }
 import ./database
 import ./libraries
+import ./accounts
 
 fn add_routes(edit router: http.Router<Text>) {
   libraries.add_routes(edit router)
+  accounts.add_routes(edit router)
   router.health("/healthz", () => true)
 }
 
