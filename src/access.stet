@@ -1,13 +1,17 @@
 // Who is calling, and which rows they may reach. A statement takes each table from one of these
 // functions, so a handler can only write what its caller may.
 
+import error
 import json { Json }
 import keys
 import sql { Row }
 import server/auth
-import server/http { Staff }
+import server/db { Tx }
+import server/http { SignedIn, Staff }
+import server/row
 import server/row_ids { Id }
 import server/tables
+import server/verbs
 
 // ## Callers
 
@@ -17,6 +21,20 @@ pub Role is Json
 pub Role is Row
 
 pub type Admin = Staff<Text>
+
+// Anyone with an account. The depot's own staff, who are catalogers and admins, have no library.
+pub check Member { pub library_id: LibraryId? }
+
+pub Member is verbs.Caller<Text> {
+  checks = ["member"]
+  fn admit(take by: SignedIn<Text>, _given: (), edit tx: Tx) -> Member {
+    Member { library_id: library_of(edit tx, by) }
+  }
+}
+
+fn library_of(edit tx: Tx, caller: SignedIn<Text>) -> LibraryId? {
+  row.required(tx.one<Account>("select * from {Accounts.readable(caller.owner())}")).library_id
+}
 
 // A migration adds this account.
 const admin_id: Str = "1"
@@ -66,3 +84,26 @@ pub Libraries is row_ids.Table {
 pub fn libraries() -> sql.Rows<Libraries> { Libraries.rows().read_only() }
 
 pub fn libraries_to_edit(_: Admin) -> sql.Writable<Libraries, sql.Everyone> { Libraries.rows() }
+
+// ## Titles
+
+pub type Titles {}
+pub type TitleId = Id<Titles>
+
+Titles is tables.Shared {
+  name = "title"
+  fixed = ["library_id"]
+}
+
+pub Titles is row_ids.Table {
+  Key = Int
+  fn column() -> row_ids.Column { Titles.whole().ids_in("id") }
+}
+
+pub fn titles() -> sql.Rows<Titles> { Titles.rows().read_only() }
+
+// A librarian adds their own library's records, and the depot's staff add any library's.
+pub fn records_of(member: Member, library_id: LibraryId) -> sql.Writable<Titles, sql.Everyone> {
+  if member.library_id is some(own) and own != library_id { fail error.forbidden() }
+  Titles.rows().restrict_to("library_id = {library_id}")
+}

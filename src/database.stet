@@ -28,5 +28,18 @@ pub Migrations is db.Schema {
         insert into account (name, role) values ('admin', 'admin')
         """,
     ),
+    db.step(
+      "create_title",
+      """
+        create table title (
+          id bigserial primary key,
+          library_id bigint not null references library,
+          record_number text not null,
+          name text not null,
+          author text,
+          search_text text not null,
+          unique (library_id, record_number))
+        """,
+    ),
   ]
 }

@@ -9,3 +9,16 @@ pub type Paging = owned.Wanted<100>
 pub type Name = Text
   where it.char_count() <= 200 and not unicode.trim(it).is_empty(),
     "must have 1 to 200 characters, and not be blank"
+
+// A work's title or its author, as a catalog record gives it.
+pub type Heading = Text
+  where it.char_count() <= 2000 and not unicode.trim(it).is_empty(),
+    "must have 1 to 2000 characters, and not be blank"
+
+// A barcode, a tray, a record's number or a reader. Codes are compared exactly, so a stray space
+// or an invisible character is refused, and can't make one reader or volume look like two.
+pub type Code = Text where is_code(it), "must have 1 to 64 ASCII characters, with no spaces"
+
+fn is_code(text: Str) -> Bool {
+  1 <= text.size <= 64 and text.bytes.all(byte => byte is '!'..='~')
+}

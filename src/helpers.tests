@@ -39,3 +39,9 @@ fn new_account(name: Str, body: Str) -> TestClient {
   id = admin().post("/accounts", body).int_at("id")
   with_token(name, admin().post("/accounts/{id}/token", "").text_at("token"))
 }
+
+// Adds a record whose number is its name, and returns the title's id.
+pub fn new_title(library: Branch, name: Str) -> Int {
+  body = json.object().put("library_id", library.id).put("record_number", name).put("name", name)
+  library.desk.post("/titles", body.finish()).int_at("id")
+}

@@ -12,11 +12,13 @@ import server/http
 import ./access { Role }
 import ./database
 import ./libraries
+import ./titles
 import ./accounts
 
 fn add_routes(edit router: http.Router<Text>) {
   libraries.add_routes(edit router)
   accounts.add_routes(edit router)
+  titles.add_routes(edit router)
   router.health("/healthz", () => true)
 }
 

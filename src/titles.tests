@@ -1,0 +1,58 @@
+import server/scenarios { TestClient }
+import ./helpers { new_cataloger, new_library, new_title, refusal, with_server }
+
+with scenarios
+
+fn record(library_id: Int, number: Str, name: Str = "Emma", author: Str = "Austen") -> Text {
+  json.object()
+    .put("library_id", library_id)
+    .put("record_number", number)
+    .put("name", name)
+    .put("author", author)
+    .finish()
+}
+
+test "a librarian adds their own library's records, and a cataloger any library's" {
+  with_server(() => {
+    (north, south, cataloger) = (new_library("North"), new_library("South"), new_cataloger())
+    expect north.desk.post("/titles", record(north.id, "b1")).body
+      == `{"id":1,"library_id":1,"record_number":"b1","name":"Emma","author":"Austen"}`
+    expect north.desk.post("/titles", record(south.id, "b1")).status() == 403
+    expect cataloger.post("/titles", record(south.id, "b1")).status() == 201
+    expect refusal(cataloger.post("/titles", record(9, "b1"))) == "422 unknown_library"
+  })
+}
+
+test "a record needs a name, and a number that its library hasn't used" {
+  with_server(() => {
+    north = new_library("North")
+    _ = new_title(north, "b1")
+    expect refusal(north.desk.post("/titles", record(north.id, "b1"))) == "409 record_exists"
+    for bad in [record(north.id, "b1 "), record(north.id, ""), record(north.id, "b2", name: " ")] {
+      expect north.desk.post("/titles", bad).status() == 400
+    }
+  })
+}
+
+fn ids_found(client: TestClient, query: Str) -> List<Int> {
+  reply = client.get("/titles?{query}")
+  List.filled_by(reply.int_at("items.size"), at => reply.int_at("items.{at}.id"))
+}
+
+test "a search finds the records that have all of its words, in any case" {
+  with_server(() => {
+    desk = new_library("North").desk
+    _ = desk.post("/titles", record(1, "b1", "Émile, ou De l'éducation", "Rousseau"))
+    _ = desk.post("/titles", record(1, "b2", "Confessions", "Rousseau"))
+    _ = desk.post("/titles", record(1, "b3", "Confessions", "Augustine"))
+
+    expect ids_found(desk, "") == [1, 2, 3]
+    expect ids_found(desk, "q=ROUSSEAU+confess") == [2]
+    expect ids_found(desk, "q=%C3%A9mile") == [1]
+    expect ids_found(desk, "q=b3") == [3]
+    expect ids_found(desk, "q=%25").is_empty()
+
+    next = desk.get("/titles?q=confessions&limit=1").text_at("next")
+    expect ids_found(desk, "q=confessions&after={next}") == [3]
+  })
+}
