@@ -22,6 +22,15 @@ pub Role is Row
 
 pub type Admin = Staff<Text>
 
+// An admin may do all that a cataloger may.
+pub check Cataloger {}
+
+pub Cataloger is verbs.Caller<Text> {
+  checks = ["cataloger"]
+  role = Int(Role.cataloger)
+  fn admit(take _by: SignedIn<Text>, _given: (), edit _tx: Tx) -> Cataloger { Cataloger {} }
+}
+
 // Anyone with an account. The depot's own staff, who are catalogers and admins, have no library.
 pub check Member { pub library_id: LibraryId? }
 
@@ -107,3 +116,29 @@ pub fn records_of(member: Member, library_id: LibraryId) -> sql.Writable<Titles,
   if member.library_id is some(own) and own != library_id { fail error.forbidden() }
   Titles.rows().restrict_to("library_id = {library_id}")
 }
+
+// ## Volumes
+
+pub type Volumes {}
+pub type Barcode = Id<Volumes>
+
+Volumes is tables.Shared {
+  name = "volume"
+  fixed = ["barcode", "owner_id"]
+}
+
+pub Volumes is row_ids.Table {
+  fn column() -> row_ids.Column { Volumes.whole().ids_in("barcode") }
+}
+
+pub fn volumes() -> sql.Rows<Volumes> { Volumes.rows().read_only() }
+
+pub fn volumes_to_shelve(_: Cataloger) -> sql.Writable<Volumes, sql.Everyone> { Volumes.rows() }
+
+// A link says that a volume holds a work. A bound volume has several.
+pub type Links {}
+Links is tables.Shared { name = "volume_title" }
+
+pub fn links() -> sql.Rows<Links> { Links.rows().read_only() }
+
+pub fn links_to_edit(_: Cataloger) -> sql.Writable<Links, sql.Everyone> { Links.rows() }

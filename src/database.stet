@@ -1,5 +1,6 @@
 // The tables, and the rules that the database keeps whichever route or program writes to it.
 import server/db
+import server/db_rules
 import server/idempotency_sql
 
 pub type Migrations {}
@@ -40,6 +41,27 @@ pub Migrations is db.Schema {
           search_text text not null,
           unique (library_id, record_number))
         """,
+    ),
+    db.step(
+      "create_volume",
+      """
+        create table volume (
+          barcode text primary key,
+          owner_id bigint not null references library,
+          tray text not null);
+        create table volume_title (
+          barcode text not null references volume,
+          title_id bigint not null references title,
+          position integer not null,
+          primary key (barcode, title_id));
+        create index volume_by_title on volume_title (title_id, barcode)
+        """,
+    ),
+    db_rules.on_update("owner_never_changes", "volume", "new.owner_id = old.owner_id"),
+    db_rules.always(
+      "volume_holds_a_work",
+      "volume",
+      "exists (select 1 from volume_title where volume_title.barcode = volume.barcode)",
     ),
   ]
 }

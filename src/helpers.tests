@@ -45,3 +45,26 @@ pub fn new_title(library: Branch, name: Str) -> Int {
   body = json.object().put("library_id", library.id).put("record_number", name).put("name", name)
   library.desk.post("/titles", body.finish()).int_at("id")
 }
+
+pub fn volume_body(barcode: Str, owner_id: Int, title_ids: [Int]) -> Text {
+  json.object()
+    .put("barcode", barcode)
+    .put("owner_id", owner_id)
+    .put("tray", "T1")
+    .put("title_ids", title_ids)
+    .finish()
+}
+
+pub fn new_volume(barcode: Str, owner: Branch, title_ids: [Int]) {
+  expect admin().post("/volumes", volume_body(barcode, owner.id, title_ids)).status() == 201
+}
+
+// One field of each item in a list of the reply's.
+pub fn column(reply: Reply, list: Str, field: Str) -> List<Text> {
+  List.filled_by(reply.int_at("{list}.size"), at => reply.text_at("{list}.{at}.{field}"))
+}
+
+// The names of the works in a volume, in the order that they're bound.
+pub fn works_in(barcode: Str) -> List<Text> {
+  column(admin().get("/volumes/{barcode}"), "titles", "name")
+}

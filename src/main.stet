@@ -12,6 +12,7 @@ import server/http
 import ./access { Role }
 import ./database
 import ./libraries
+import ./volumes
 import ./titles
 import ./accounts
 
@@ -19,6 +20,7 @@ fn add_routes(edit router: http.Router<Text>) {
   libraries.add_routes(edit router)
   accounts.add_routes(edit router)
   titles.add_routes(edit router)
+  volumes.add_routes(edit router)
   router.health("/healthz", () => true)
 }
 

@@ -53,3 +53,15 @@ fn search_titles(_: SignedIn<Text>, search: Search, paging: Paging) -> Page<Reco
   matches = access.titles().where("search_text like all({patterns}::text[])")
   db.page<Record>(matches, "id", paging.page())
 }
+
+// Returns the titles that a request's body names, in its order and each only once.
+pub fn resolve_all(edit tx: Tx, ids: [TitleId]) -> List<TitleId> {
+  known = Set.of(tx.all<TitleId>("select id from {access.titles()} where id = any({ids})"))
+  for id in ids {
+    if not known.has(id) {
+      fail error.new(422, "There's no title {id.value}.", code: "unknown_title")
+    }
+  }
+
+  Set.of(ids).keys()
+}

@@ -1,0 +1,91 @@
+// Barcoded volumes: who owns each, where it's shelved, and which works are bound in it.
+import error
+import json { Json }
+import sql { Row }
+import server/db { Tx }
+import server/http { Created, SignedIn, WithSlashes }
+import server/verbs { Verbs }
+import ./access { Barcode, Cataloger, LibraryId, TitleId }
+import ./fields { Code, PathCode }
+import ./libraries
+import ./titles
+
+pub fn add_routes(edit router: http.Router<Text>) {
+  router.change("POST /volumes", add_volume)
+  router.query("GET /volumes/:barcode*", show_volume)
+  router.change("PUT /volumes/:barcode*/tray", move_to_tray)
+}
+
+pub data Volume is Row { barcode: Barcode, owner_id: LibraryId, tray: Text }
+
+pub fn find(edit tx: Tx, barcode: Str) -> Volume {
+  code = error.found(PathCode.of(barcode))
+  error.found(tx.one<Volume>("select * from {access.volumes()} where barcode = {code}"))
+}
+
+data Work is Json, Row { id: TitleId, name: Text, author: Text? }
+
+pub data VolumeView is Json {
+  barcode: Barcode,
+  owner_id: LibraryId,
+  tray: Text,
+  titles: List<Work>,
+}
+
+pub fn view(edit tx: Tx, volume: Volume) -> VolumeView {
+  works = tx.all<Work>("""
+    select title.id, title.name, title.author
+    from {access.links()} join {access.titles()} on title.id = volume_title.title_id
+    where volume_title.barcode = {volume.barcode} order by volume_title.position
+    """)
+  VolumeView {
+    barcode: volume.barcode,
+    owner_id: volume.owner_id,
+    tray: volume.tray,
+    titles: works,
+  }
+}
+
+fn show_volume(_: SignedIn<Text>, edit tx: Tx, barcode: WithSlashes) -> VolumeView {
+  volume = find(edit tx, barcode.text)
+  view(edit tx, volume)
+}
+
+// The works in one volume, in the order that they're bound.
+pub type Contents = List<TitleId> where 1 <= it.size <= 1000, "must have 1 to 1000 titles"
+
+data NewVolume is Json { barcode: PathCode, owner_id: LibraryId, tray: Code, title_ids: Contents }
+
+// A librarian can't add a volume, or they could make one up in order to withdraw a last copy.
+fn add_volume(cataloger: Cataloger, edit tx: Tx, new: NewVolume) -> Created<VolumeView> {
+  libraries.check_exists(edit tx, new.owner_id)
+  title_ids = titles.resolve_all(edit tx, new.title_ids)
+  volume = tx.execute_one<Volume>("""
+    insert into {access.volumes_to_shelve(cataloger)} (barcode, owner_id, tray)
+    values ({new.barcode}, {new.owner_id}, {new.tray})
+    on conflict (barcode) do nothing returning *
+    """)
+    else fail error.conflict("A volume has that barcode already.", code: "barcode_taken")
+
+  link(edit tx, cataloger, volume.barcode, title_ids)
+  Created(view(edit tx, volume))
+}
+
+data Link is Row { barcode: Barcode, title_id: TitleId, position: Int }
+
+fn link(edit tx: Tx, cataloger: Cataloger, barcode: Barcode, title_ids: [TitleId]) {
+  links =
+    List.filled_by(title_ids.size, at => Link { barcode, title_id: title_ids[at], position: at })
+  _ = tx.insert_all(access.links_to_edit(cataloger), links)
+}
+
+data Move is Json { tray: Code }
+
+fn move_to_tray(cataloger: Cataloger, edit tx: Tx, barcode: WithSlashes, move: Move) -> VolumeView {
+  volume = find(edit tx, barcode.text)
+  tx.must_change("""
+    update {access.volumes_to_shelve(cataloger)} set tray = {move.tray}
+    where barcode = {volume.barcode}
+    """)
+  view(edit tx, Volume { ..volume, tray: move.tray })
+}
