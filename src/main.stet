@@ -12,6 +12,7 @@ import server/http
 import ./access { Role }
 import ./database
 import ./libraries
+import ./title_view
 import ./volumes
 import ./titles
 import ./accounts
@@ -21,6 +22,7 @@ fn add_routes(edit router: http.Router<Text>) {
   accounts.add_routes(edit router)
   titles.add_routes(edit router)
   volumes.add_routes(edit router)
+  title_view.add_routes(edit router)
   router.health("/healthz", () => true)
 }
 

@@ -54,6 +54,11 @@ fn search_titles(_: SignedIn<Text>, search: Search, paging: Paging) -> Page<Reco
   db.page<Record>(matches, "id", paging.page())
 }
 
+// Returns the title that a request's path names.
+pub fn find(edit tx: Tx, id: TitleId) -> Record {
+  error.found(tx.find<Record>(access.titles(), id))
+}
+
 // Returns the titles that a request's body names, in its order and each only once.
 pub fn resolve_all(edit tx: Tx, ids: [TitleId]) -> List<TitleId> {
   known = Set.of(tx.all<TitleId>("select id from {access.titles()} where id = any({ids})"))

@@ -1,0 +1,43 @@
+// A title's view, which shows all that the depot knows of one work at one moment.
+import json { Json }
+import sql { Row }
+import server/db { Tx }
+import server/http { SignedIn }
+import server/verbs { Verbs }
+import ./access { Barcode, LibraryId, TitleId }
+import ./titles
+
+pub fn add_routes(edit router: http.Router<Text>) { router.query("GET /titles/:id", show_title) }
+
+data ShelvedCopy is Json, Row {
+  barcode: Barcode,
+  owner_id: LibraryId,
+  owner: Text,
+  tray: Text,
+  is_bound_with_others: Bool,
+}
+
+data TitleView is Json { id: TitleId, name: Text, author: Text?, copies: List<ShelvedCopy> }
+
+fn show_title(_: SignedIn<Text>, edit tx: Tx, id: TitleId) -> TitleView {
+  title = titles.find(edit tx, id)
+  TitleView {
+    id: title.id,
+    name: title.name,
+    author: title.author,
+    copies: copies_of(edit tx, title.id),
+  }
+}
+
+fn copies_of(edit tx: Tx, id: TitleId) -> List<ShelvedCopy> {
+  tx.all<ShelvedCopy>("""
+    select volume.barcode, volume.owner_id, library.name as owner, volume.tray,
+      exists (
+        select 1 from {access.links()} other
+        where other.barcode = volume.barcode and other.title_id <> {id}) as is_bound_with_others
+    from {access.links()} link
+      join {access.volumes()} on volume.barcode = link.barcode
+      join {access.libraries()} on library.id = volume.owner_id
+    where link.title_id = {id} order by volume.barcode
+    """)
+}
