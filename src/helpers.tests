@@ -68,3 +68,16 @@ pub fn column(reply: Reply, list: Str, field: Str) -> List<Text> {
 pub fn works_in(barcode: Str) -> List<Text> {
   column(admin().get("/volumes/{barcode}"), "titles", "name")
 }
+
+pub fn copies_of(title_id: Int) -> List<Text> {
+  column(admin().get("/titles/{title_id}"), "copies", "barcode")
+}
+
+pub fn send_relink(barcode: Str, from_id: Int, to_id: Int) -> Reply {
+  body = json.object().put("from_title_id", from_id).put("to_title_id", to_id)
+  admin().post("/volumes/{barcode}/relink", body.finish())
+}
+
+pub fn send_contents(barcode: Str, title_ids: [Int]) -> Reply {
+  admin().put("/volumes/{barcode}/titles", json.object().put("title_ids", title_ids).finish())
+}

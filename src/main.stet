@@ -12,6 +12,7 @@ import server/http
 import ./access { Role }
 import ./database
 import ./libraries
+import ./relinks
 import ./title_view
 import ./volumes
 import ./titles
@@ -23,6 +24,7 @@ fn add_routes(edit router: http.Router<Text>) {
   titles.add_routes(edit router)
   volumes.add_routes(edit router)
   title_view.add_routes(edit router)
+  relinks.add_routes(edit router)
   router.health("/healthz", () => true)
 }
 

@@ -59,7 +59,7 @@ pub fn find(edit tx: Tx, id: TitleId) -> Record {
   error.found(tx.find<Record>(access.titles(), id))
 }
 
-// Returns the titles that a request's body names, in its order and each only once.
+// Returns the titles that a request's body names, in the same order.
 pub fn resolve_all(edit tx: Tx, ids: [TitleId]) -> List<TitleId> {
   known = Set.of(tx.all<TitleId>("select id from {access.titles()} where id = any({ids})"))
   for id in ids {
@@ -68,5 +68,7 @@ pub fn resolve_all(edit tx: Tx, ids: [TitleId]) -> List<TitleId> {
     }
   }
 
-  Set.of(ids).keys()
+  copy ids
 }
+
+pub fn resolve(edit tx: Tx, id: TitleId) -> TitleId { resolve_all(edit tx, [id])[0] }

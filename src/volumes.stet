@@ -23,7 +23,7 @@ pub fn find(edit tx: Tx, barcode: Str) -> Volume {
   error.found(tx.one<Volume>("select * from {access.volumes()} where barcode = {code}"))
 }
 
-data Work is Json, Row { id: TitleId, name: Text, author: Text? }
+pub data Work is Json, Row { id: TitleId, name: Text, author: Text? }
 
 pub data VolumeView is Json {
   barcode: Barcode,
@@ -59,7 +59,7 @@ data NewVolume is Json { barcode: PathCode, owner_id: LibraryId, tray: Code, tit
 // A librarian can't add a volume, or they could make one up in order to withdraw a last copy.
 fn add_volume(cataloger: Cataloger, edit tx: Tx, new: NewVolume) -> Created<VolumeView> {
   libraries.check_exists(edit tx, new.owner_id)
-  title_ids = titles.resolve_all(edit tx, new.title_ids)
+  works = titles.resolve_all(edit tx, new.title_ids)
   volume = tx.execute_one<Volume>("""
     insert into {access.volumes_to_shelve(cataloger)} (barcode, owner_id, tray)
     values ({new.barcode}, {new.owner_id}, {new.tray})
@@ -67,16 +67,24 @@ fn add_volume(cataloger: Cataloger, edit tx: Tx, new: NewVolume) -> Created<Volu
     """)
     else fail error.conflict("A volume has that barcode already.", code: "barcode_taken")
 
-  link(edit tx, cataloger, volume.barcode, title_ids)
+  link(edit tx, cataloger, volume.barcode, works)
   Created(view(edit tx, volume))
 }
 
 data Link is Row { barcode: Barcode, title_id: TitleId, position: Int }
 
-fn link(edit tx: Tx, cataloger: Cataloger, barcode: Barcode, title_ids: [TitleId]) {
-  links =
-    List.filled_by(title_ids.size, at => Link { barcode, title_id: title_ids[at], position: at })
+// A work that's listed twice is linked once, at its first position.
+pub fn link(edit tx: Tx, cataloger: Cataloger, barcode: Barcode, works: [TitleId]) {
+  var links = List<Link>()
+  for title_id in Set.of(works) { links.push(Link { barcode, title_id, position: links.size }) }
   _ = tx.insert_all(access.links_to_edit(cataloger), links)
+}
+
+// Returns the works in a volume, in the order that they're bound.
+pub fn title_ids(edit tx: Tx, volume: Volume) -> List<TitleId> {
+  tx.all<TitleId>(
+    "select title_id from {access.links()} where barcode = {volume.barcode} order by position"
+  )
 }
 
 data Move is Json { tray: Code }
