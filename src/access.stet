@@ -41,6 +41,16 @@ pub Member is verbs.Caller<Text> {
   }
 }
 
+// Someone who acts for one library.
+pub check Librarian { pub library_id: LibraryId }
+
+pub Librarian is verbs.Caller<Text> {
+  checks = ["librarian"]
+  fn admit(take by: SignedIn<Text>, _given: (), edit tx: Tx) -> Librarian {
+    Librarian { library_id: library_of(edit tx, by) else fail error.forbidden() }
+  }
+}
+
 fn library_of(edit tx: Tx, caller: SignedIn<Text>) -> LibraryId? {
   row.required(tx.one<Account>("select * from {Accounts.readable(caller.owner())}")).library_id
 }
@@ -142,3 +152,24 @@ Links is tables.Shared { name = "volume_title" }
 pub fn links() -> sql.Rows<Links> { Links.rows().read_only() }
 
 pub fn links_to_edit(_: Cataloger) -> sql.Writable<Links, sql.Everyone> { Links.rows() }
+
+// ## Holds
+
+pub type Holds {}
+pub type HoldId = Id<Holds>
+
+Holds is tables.Shared {
+  name = "hold"
+  fixed = ["id", "library_id", "reader", "requested_at"]
+}
+
+pub Holds is row_ids.Table {
+  Key = Int
+  fn column() -> row_ids.Column { Holds.whole().ids_in("id") }
+}
+
+pub fn holds() -> sql.Rows<Holds> { Holds.rows().read_only() }
+
+pub fn own_holds(librarian: Librarian) -> sql.Writable<Holds, sql.Everyone> {
+  Holds.rows().restrict_to("library_id = {librarian.library_id}")
+}

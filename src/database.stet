@@ -63,5 +63,25 @@ pub Migrations is db.Schema {
       "volume",
       "exists (select 1 from volume_title where volume_title.barcode = volume.barcode)",
     ),
+    db.step(
+      "create_hold",
+      """
+        create table hold (
+          id bigserial primary key,
+          title_id bigint not null references title,
+          library_id bigint not null references library,
+          reader text not null,
+          requested_at timestamptz not null default now(),
+          constraint one_place_in_line unique (title_id, library_id, reader))
+        """,
+    ),
+    db_rules.on_update(
+      "hold_keeps_its_place",
+      "hold",
+      """
+        new.id = old.id and new.requested_at = old.requested_at
+          and new.library_id = old.library_id and new.reader = old.reader
+        """,
+    ),
   ]
 }

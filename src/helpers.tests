@@ -81,3 +81,15 @@ pub fn send_relink(barcode: Str, from_id: Int, to_id: Int) -> Reply {
 pub fn send_contents(barcode: Str, title_ids: [Int]) -> Reply {
   admin().put("/volumes/{barcode}/titles", json.object().put("title_ids", title_ids).finish())
 }
+
+pub fn send_hold(library: Branch, title_id: Int, reader: Str) -> Reply {
+  library.desk.post("/titles/{title_id}/holds", json.object().put("reader", reader).finish())
+}
+
+pub fn new_holds(library: Branch, title_id: Int, readers: [Str]) {
+  for reader in readers { expect send_hold(library, title_id, reader).status() == 201 }
+}
+
+pub fn readers_of(title_id: Int) -> List<Text> {
+  column(admin().get("/titles/{title_id}"), "line", "reader")
+}

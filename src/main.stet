@@ -12,6 +12,7 @@ import server/http
 import ./access { Role }
 import ./database
 import ./libraries
+import ./holds
 import ./relinks
 import ./title_view
 import ./volumes
@@ -25,6 +26,7 @@ fn add_routes(edit router: http.Router<Text>) {
   volumes.add_routes(edit router)
   title_view.add_routes(edit router)
   relinks.add_routes(edit router)
+  holds.add_routes(edit router)
   router.health("/healthz", () => true)
 }
 

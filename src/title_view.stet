@@ -5,6 +5,7 @@ import server/db { Tx }
 import server/http { SignedIn }
 import server/verbs { Verbs }
 import ./access { Barcode, LibraryId, TitleId }
+import ./holds { Place }
 import ./titles
 
 pub fn add_routes(edit router: http.Router<Text>) { router.query("GET /titles/:id", show_title) }
@@ -17,7 +18,13 @@ data ShelvedCopy is Json, Row {
   is_bound_with_others: Bool,
 }
 
-data TitleView is Json { id: TitleId, name: Text, author: Text?, copies: List<ShelvedCopy> }
+data TitleView is Json {
+  id: TitleId,
+  name: Text,
+  author: Text?,
+  copies: List<ShelvedCopy>,
+  line: List<Place>,
+}
 
 fn show_title(_: SignedIn<Text>, edit tx: Tx, id: TitleId) -> TitleView {
   title = titles.find(edit tx, id)
@@ -26,6 +33,7 @@ fn show_title(_: SignedIn<Text>, edit tx: Tx, id: TitleId) -> TitleView {
     name: title.name,
     author: title.author,
     copies: copies_of(edit tx, title.id),
+    line: holds.places(edit tx, title.id),
   }
 }
 

@@ -1,0 +1,68 @@
+// Libraries place and end their readers' holds.
+import error
+import json { Json }
+import sql { Row }
+import server/db { Tx }
+import server/http { Created, WithSlashes }
+import server/row
+import server/verbs { Verbs }
+import ./access { HoldId, Librarian, LibraryId, TitleId }
+import ./fields { PathCode }
+import ./titles
+
+pub fn add_routes(edit router: http.Router<Text>) {
+  router.change("POST /titles/:id/holds", place_hold)
+  router.change("DELETE /titles/:id/holds/:reader*", end_hold)
+}
+
+// A hold's id is its number in the order of all the depot's requests, so a line is sorted by it.
+// Times wouldn't do, since they can tie and a clock can be set back.
+data Hold is Row { id: HoldId, library_id: LibraryId, reader: Text, requested_at: Moment }
+
+// A hold, with where it stands in its line. The first place is 1.
+pub data Place is Json {
+  place: Int,
+  id: HoldId,
+  library_id: LibraryId,
+  reader: Text,
+  requested_at: Moment,
+}
+
+fn Hold.at(self, place: Int) -> Place {
+  Place { place, id: @id, library_id: @library_id, reader: @reader, requested_at: @requested_at }
+}
+
+fn line_of(edit tx: Tx, title_id: TitleId) -> List<Hold> {
+  tx.all<Hold>("select * from {access.holds()} where title_id = {title_id} order by id")
+}
+
+pub fn places(edit tx: Tx, title_id: TitleId) -> List<Place> {
+  line = line_of(edit tx, title_id)
+  List.filled_by(line.size, at => line[at].at(at + 1))
+}
+
+data NewHold is Json { reader: PathCode }
+
+fn place_hold(librarian: Librarian, edit tx: Tx, id: TitleId, new: NewHold) -> Created<Place> {
+  title = titles.find(edit tx, id)
+  hold = tx.execute_one<Hold>("""
+    insert into {access.own_holds(librarian)} (title_id, library_id, reader)
+    values ({title.id}, {librarian.library_id}, {new.reader})
+    on conflict (title_id, library_id, reader) do nothing returning *
+    """)
+    else fail error.conflict("That reader is in line already.", code: "already_in_line")
+
+  // Counting the whole line makes two holds at once conflict, so that one is run again and takes a
+  // later id. Otherwise a hold could be committed ahead of one that has been told its place.
+  length = tx.one<Int>("select count(*) from {access.holds()} where title_id = {title.id}")
+  Created(hold.at(row.required(length)))
+}
+
+// For a reader who has been served, or no longer wants the work.
+fn end_hold(librarian: Librarian, edit tx: Tx, id: TitleId, reader: WithSlashes) {
+  title = titles.find(edit tx, id)
+  code = error.found(PathCode.of(reader.text))
+  tx.must_change("""
+    delete from {access.own_holds(librarian)} where title_id = {title.id} and reader = {code}
+    """)
+}
