@@ -1,23 +1,19 @@
 // Libraries place and end their readers' holds.
 import error
 import json { Json }
-import sql { Row }
 import server/db { Tx }
 import server/http { Created, WithSlashes }
 import server/row
 import server/verbs { Verbs }
 import ./access { HoldId, Librarian, LibraryId, TitleId }
 import ./fields { PathCode }
+import ./lines { Hold }
 import ./titles
 
 pub fn add_routes(edit router: http.Router<Text>) {
   router.change("POST /titles/:id/holds", place_hold)
   router.change("DELETE /titles/:id/holds/:reader*", end_hold)
 }
-
-// A hold's id is its number in the order of all the depot's requests, so a line is sorted by it.
-// Times wouldn't do, since they can tie and a clock can be set back.
-data Hold is Row { id: HoldId, library_id: LibraryId, reader: Text, requested_at: Moment }
 
 // A hold, with where it stands in its line. The first place is 1.
 pub data Place is Json {
@@ -28,8 +24,9 @@ pub data Place is Json {
   requested_at: Moment,
 }
 
-fn Hold.at(self, place: Int) -> Place {
-  Place { place, id: @id, library_id: @library_id, reader: @reader, requested_at: @requested_at }
+fn placed(hold: Hold, place: Int) -> Place {
+  Hold { id, library_id, reader, requested_at } = hold
+  Place { place, id, library_id, reader, requested_at }
 }
 
 fn line_of(edit tx: Tx, title_id: TitleId) -> List<Hold> {
@@ -38,7 +35,7 @@ fn line_of(edit tx: Tx, title_id: TitleId) -> List<Hold> {
 
 pub fn places(edit tx: Tx, title_id: TitleId) -> List<Place> {
   line = line_of(edit tx, title_id)
-  List.filled_by(line.size, at => line[at].at(at + 1))
+  List.filled_by(line.size, at => placed(line[at], at + 1))
 }
 
 data NewHold is Json { reader: PathCode }
@@ -55,7 +52,7 @@ fn place_hold(librarian: Librarian, edit tx: Tx, id: TitleId, new: NewHold) -> C
   // Counting the whole line makes two holds at once conflict, so that one is run again and takes a
   // later id. Otherwise a hold could be committed ahead of one that has been told its place.
   length = tx.one<Int>("select count(*) from {access.holds()} where title_id = {title.id}")
-  Created(hold.at(row.required(length)))
+  Created(placed(hold, row.required(length)))
 }
 
 // For a reader who has been served, or no longer wants the work.

@@ -1,0 +1,69 @@
+// What happens to waiting lists when their titles are merged. Nothing here touches the database.
+import sql { Row }
+import ./access { HoldId, LibraryId }
+
+// A hold's id is its number in the order of all the depot's requests, so a line is sorted by it.
+// Times wouldn't do, since they can tie and a clock can be set back.
+pub data Hold is Row { id: HoldId, library_id: LibraryId, reader: Text, requested_at: Moment }
+
+// Libraries choose their readers' codes separately, so a code alone isn't a person.
+data Reader { library_id: LibraryId, code: Text }
+
+fn Hold.whose(self) -> Reader { Reader { library_id: @library_id, code: @reader } }
+
+spec fn is_same_reader(a: Hold, b: Hold) -> Bool {
+  a.library_id == b.library_id and a.reader == b.reader
+}
+
+// Returns the holds to drop when `holds`, in any order, become one line. The rest keep their ids,
+// which interleaves them in the order that they were requested.
+pub fn later_places(holds: [Hold]) -> List<Hold> {
+  // A hold is dropped exactly when its reader has an earlier one.
+  claim every hold in result { holds.has(hold) }
+  claim every hold in holds {
+    result.has(hold) == any other in holds {
+      is_same_reader(other, hold) and other.id.value < hold.id.value
+    }
+  }
+
+  // Nobody is put out of the line, or left with a later request than one that they had.
+  claim every hold in holds {
+    any kept in holds {
+      not result.has(kept) and is_same_reader(kept, hold) and kept.id.value <= hold.id.value
+    }
+  }
+
+  // Nobody is left with two places.
+  claim every a in holds {
+    every b in holds {
+      if is_same_reader(a, b) and not result.has(a) and not result.has(b) { a.id == b.id }
+    }
+  }
+
+  earliest = earliest_requests(holds)
+  holds.filter(hold => earliest.get(hold.whose()) != some(hold.id.value))
+}
+
+// Returns the id of each reader's earliest hold.
+fn earliest_requests(holds: [Hold]) -> Map<Reader, Int> {
+  claim has_earliest(result, holds)
+
+  var earliest = Map<Reader, Int>()
+  for at, hold in holds {
+    invariant has_earliest(earliest, holds[..at])
+
+    if earliest.get(hold.whose()) is some(id) and id <= hold.id.value { continue }
+    earliest[hold.whose()] = hold.id.value
+  }
+
+  earliest
+}
+
+spec fn has_earliest(earliest: Map<Reader, Int>, holds: [Hold]) -> Bool {
+  (every hold in holds {
+    earliest.get(hold.whose()) is some(id) and id <= hold.id.value
+  })
+    and every reader, id in earliest {
+      any hold in holds { hold.whose() == reader and hold.id.value == id }
+    }
+}
