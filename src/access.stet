@@ -127,6 +127,8 @@ pub fn records_of(member: Member, library_id: LibraryId) -> sql.Writable<Titles,
   Titles.rows().restrict_to("library_id = {library_id}")
 }
 
+pub fn titles_to_merge(_: Cataloger) -> sql.Writable<Titles, sql.Everyone> { Titles.rows() }
+
 // ## Volumes
 
 pub type Volumes {}
@@ -173,3 +175,5 @@ pub fn holds() -> sql.Rows<Holds> { Holds.rows().read_only() }
 pub fn own_holds(librarian: Librarian) -> sql.Writable<Holds, sql.Everyone> {
   Holds.rows().restrict_to("library_id = {librarian.library_id}")
 }
+
+pub fn holds_to_merge(_: Cataloger) -> sql.Writable<Holds, sql.Everyone> { Holds.rows() }

@@ -83,5 +83,22 @@ pub Migrations is db.Schema {
           and new.library_id = old.library_id and new.reader = old.reader
         """,
     ),
+    db.step(
+      "merge_titles",
+      """
+        alter table title add column merged_into bigint references title;
+        create index title_by_survivor on title (merged_into)
+        """,
+    ),
+    db_rules.always(
+      "merged_title_is_empty",
+      "title",
+      """
+        merged_into is null or (
+          not exists (select 1 from hold where hold.title_id = title.id)
+          and not exists (select 1 from volume_title where volume_title.title_id = title.id)
+          and not exists (select 1 from title other where other.merged_into = title.id))
+        """,
+    ),
   ]
 }

@@ -93,3 +93,8 @@ pub fn new_holds(library: Branch, title_id: Int, readers: [Str]) {
 pub fn readers_of(title_id: Int) -> List<Text> {
   column(admin().get("/titles/{title_id}"), "line", "reader")
 }
+
+pub fn send_merge(survivor_id: Int, duplicate_id: Int) -> Reply {
+  body = json.object().put("duplicate_id", duplicate_id)
+  admin().post("/titles/{survivor_id}/merge", body.finish())
+}

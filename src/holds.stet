@@ -29,7 +29,7 @@ fn placed(hold: Hold, place: Int) -> Place {
   Place { place, id, library_id, reader, requested_at }
 }
 
-fn line_of(edit tx: Tx, title_id: TitleId) -> List<Hold> {
+pub fn line_of(edit tx: Tx, title_id: TitleId) -> List<Hold> {
   tx.all<Hold>("select * from {access.holds()} where title_id = {title_id} order by id")
 }
 

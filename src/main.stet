@@ -12,6 +12,7 @@ import server/http
 import ./access { Role }
 import ./database
 import ./libraries
+import ./merges
 import ./holds
 import ./relinks
 import ./title_view
@@ -27,6 +28,7 @@ fn add_routes(edit router: http.Router<Text>) {
   title_view.add_routes(edit router)
   relinks.add_routes(edit router)
   holds.add_routes(edit router)
+  merges.add_routes(edit router)
   router.health("/healthz", () => true)
 }
 

@@ -6,7 +6,7 @@ import server/http { SignedIn }
 import server/verbs { Verbs }
 import ./access { Barcode, LibraryId, TitleId }
 import ./holds { Place }
-import ./titles
+import ./titles { Record }
 
 pub fn add_routes(edit router: http.Router<Text>) { router.query("GET /titles/:id", show_title) }
 
@@ -22,6 +22,7 @@ data TitleView is Json {
   id: TitleId,
   name: Text,
   author: Text?,
+  records: List<Record>,
   copies: List<ShelvedCopy>,
   line: List<Place>,
 }
@@ -32,6 +33,7 @@ fn show_title(_: SignedIn<Text>, edit tx: Tx, id: TitleId) -> TitleView {
     id: title.id,
     name: title.name,
     author: title.author,
+    records: titles.records_in(edit tx, title.id),
     copies: copies_of(edit tx, title.id),
     line: holds.places(edit tx, title.id),
   }

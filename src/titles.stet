@@ -1,4 +1,5 @@
-// Titles. Each begins as one library's catalog record of a work.
+// Titles. Each begins as one library's catalog record of a work. After a merge, the
+// duplicate's id stands for the title that survived, so every id from a caller is looked up here.
 import error
 import json { Json }
 import sql { Row }
@@ -47,28 +48,46 @@ fn add_title(member: Member, edit tx: Tx, new: NewRecord) -> Created<Record> {
 type SearchWords = Text where it.char_count() <= 200
 data Search is http.Query { q: SearchWords = "" }
 
-// Lists the records that have every word of the search in their name, author or number.
+// Lists the titles that have a record with every word of the search in its name, author or number.
 fn search_titles(_: SignedIn<Text>, search: Search, paging: Paging) -> Page<Record> {
   patterns = unicode.name_key(search.q).words().map(word => "%{db.escape_like(word)}%")
-  matches = access.titles().where("search_text like all({patterns}::text[])")
+  matches = access.titles().where("""
+    merged_into is null and (
+      search_text like all({patterns}::text[])
+      or exists (
+        select 1 from {access.titles()} merged
+        where merged.merged_into = title.id and merged.search_text like all({patterns}::text[])))
+    """)
   db.page<Record>(matches, "id", paging.page())
 }
 
-// Returns the title that a request's path names.
+// Returns the title that a request's path stands for.
 pub fn find(edit tx: Tx, id: TitleId) -> Record {
-  error.found(tx.find<Record>(access.titles(), id))
+  error.found(tx.one<Record>("""
+    select * from {access.titles()}
+    where id = (
+      select coalesce(named.merged_into, named.id) from {access.titles()} named
+      where named.id = {id})
+    """))
 }
 
-// Returns the titles that a request's body names, in the same order.
-pub fn resolve_all(edit tx: Tx, ids: [TitleId]) -> List<TitleId> {
-  known = Set.of(tx.all<TitleId>("select id from {access.titles()} where id = any({ids})"))
-  for id in ids {
-    if not known.has(id) {
-      fail error.new(422, "There's no title {id.value}.", code: "unknown_title")
-    }
-  }
+data Alias is Row { id: TitleId, merged_into: TitleId? }
 
-  copy ids
+// Returns the titles that the ids in a request's body stand for, in the same order.
+pub fn resolve_all(edit tx: Tx, ids: [TitleId]) -> List<TitleId> {
+  aliases = tx.all<Alias>("select id, merged_into from {access.titles()} where id = any({ids})")
+  survivors = Map.of(aliases, alias => (alias.id, alias.merged_into else alias.id))
+  ids.map(id => {
+    survivors.get(id)
+      else fail error.new(422, "There's no title {id.value}.", code: "unknown_title")
+  })
 }
 
 pub fn resolve(edit tx: Tx, id: TitleId) -> TitleId { resolve_all(edit tx, [id])[0] }
+
+// Returns the title's own record, and all that have been merged into it.
+pub fn records_in(edit tx: Tx, id: TitleId) -> List<Record> {
+  tx.all<Record>(
+    "select * from {access.titles()} where id = {id} or merged_into = {id} order by id"
+  )
+}
