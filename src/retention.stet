@@ -1,0 +1,47 @@
+// Whether a library may withdraw a volume. Nothing here touches the database.
+import json { Json }
+import sql { Row }
+import ./access { Barcode, LibraryId, TitleId }
+
+// A work, with some of the volumes on the shelves that hold it. Any two are enough to decide by.
+pub data Work is Row { id: TitleId, copies: List<Barcode> }
+
+// A volume that a library might withdraw, and all of the works that are bound in it.
+pub data Candidate { barcode: Barcode, owner_id: LibraryId, is_withdrawn: Bool, works: List<Work> }
+
+pub type Refusal = not_owner | already_withdrawn | last_copy
+pub Refusal is Json
+
+// Returns the works that the depot would lose with this volume.
+pub fn Candidate.last_copy_of(self) -> List<TitleId> {
+  claim every id: TitleId {
+    result.has(id) == any work in @works { work.id == id and @is_last_copy_of(work) }
+  }
+
+  if @is_withdrawn { return [] }
+  @works.filter(work => work.copies.all(barcode => barcode == @barcode)).map(work => work.id)
+}
+
+spec fn Candidate.is_last_copy_of(self, work: Work) -> Bool {
+  not @is_withdrawn and not any other in work.copies { other != @barcode }
+}
+
+// Returns none if the library may withdraw the volume.
+pub fn Candidate.refusal(self, library_id: LibraryId) -> Refusal? {
+  claim (result is none)
+    == (library_id == @owner_id
+      and not @is_withdrawn
+      and every work in @works { not @is_last_copy_of(work) })
+
+  // Once the volume has gone, each of its works can still be read.
+  claim if result is none {
+    every work in @works {
+      work.copies.size - work.copies.count(barcode => barcode == @barcode) >= 1
+    }
+  }
+
+  if library_id != @owner_id { return :not_owner }
+  if @is_withdrawn { return :already_withdrawn }
+  if not @last_copy_of().is_empty() { return :last_copy }
+  none
+}
