@@ -147,11 +147,22 @@ pub fn volumes() -> sql.Rows<Volumes> { Volumes.rows().read_only() }
 
 pub fn volumes_to_shelve(_: Cataloger) -> sql.Writable<Volumes, sql.Everyone> { Volumes.rows() }
 
+pub fn own_volumes(librarian: Librarian) -> sql.Writable<Volumes, sql.Everyone> {
+  Volumes.rows().restrict_to("owner_id = {librarian.library_id}")
+}
+
 // A link says that a volume holds a work. A bound volume has several.
 pub type Links {}
 Links is tables.Shared { name = "volume_title" }
 
 pub fn links() -> sql.Rows<Links> { Links.rows().read_only() }
+
+// The links that count as copies. A withdrawn volume keeps its links, as a record of what it held.
+pub fn shelved_links() -> sql.Rows<Links> {
+  links().where("""
+    barcode in (select volume.barcode from {volumes()} where volume.withdrawn_at is null)
+    """)
+}
 
 pub fn links_to_edit(_: Cataloger) -> sql.Writable<Links, sql.Everyone> { Links.rows() }
 

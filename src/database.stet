@@ -100,5 +100,17 @@ pub Migrations is db.Schema {
           and not exists (select 1 from title other where other.merged_into = title.id))
         """,
     ),
+    db.step("withdraw_volumes", "alter table volume add column withdrawn_at timestamptz"),
+    db_rules.on_update(
+      "last_copy_stays",
+      "volume",
+      """
+        new.withdrawn_at is null or old.withdrawn_at is not null or not exists (
+          select 1 from volume_title link
+          where link.barcode = new.barcode and not exists (
+            select 1 from volume_title other join volume spare on spare.barcode = other.barcode
+            where other.title_id = link.title_id and spare.withdrawn_at is null))
+        """,
+    ),
   ]
 }

@@ -98,3 +98,7 @@ pub fn send_merge(survivor_id: Int, duplicate_id: Int) -> Reply {
   body = json.object().put("duplicate_id", duplicate_id)
   admin().post("/titles/{survivor_id}/merge", body.finish())
 }
+
+pub fn send_withdrawal(library: Branch, barcode: Str) -> Reply {
+  library.desk.post("/volumes/{barcode}/withdrawal", "")
+}

@@ -12,6 +12,7 @@ import server/http
 import ./access { Role }
 import ./database
 import ./libraries
+import ./withdrawals
 import ./merges
 import ./holds
 import ./relinks
@@ -29,6 +30,7 @@ fn add_routes(edit router: http.Router<Text>) {
   relinks.add_routes(edit router)
   holds.add_routes(edit router)
   merges.add_routes(edit router)
+  withdrawals.add_routes(edit router)
   router.health("/healthz", () => true)
 }
 

@@ -20,7 +20,7 @@ data Relink is Json { from_title_id: TitleId, to_title_id: TitleId }
 
 // Replaces one of the volume's works, and leaves any others that are bound with it.
 fn relink(cataloger: Cataloger, edit tx: Tx, barcode: WithSlashes, change: Relink) -> Relinked {
-  volume = volumes.find(edit tx, barcode.text)
+  volume = volumes.find_shelved(edit tx, barcode.text)
   wrong = titles.resolve(edit tx, change.from_title_id)
   right = titles.resolve(edit tx, change.to_title_id)
   held = volumes.title_ids(edit tx, volume)
@@ -40,7 +40,7 @@ fn set_contents(
   barcode: WithSlashes,
   new: NewContents,
 ) -> Relinked {
-  volume = volumes.find(edit tx, barcode.text)
+  volume = volumes.find_shelved(edit tx, barcode.text)
   title_ids = titles.resolve_all(edit tx, new.title_ids)
   replace_links(edit tx, cataloger, volume, title_ids)
 }
@@ -60,7 +60,7 @@ fn replace_links(
   left_without_copies = tx.all<TitleId>("""
     select id from {access.titles()}
     where id = any({unlinked})
-      and not exists (select 1 from {access.links()} link where link.title_id = title.id)
+      and not exists (select 1 from {access.shelved_links()} link where link.title_id = title.id)
     order by id
     """)
   Relinked { volume: volumes.view(edit tx, volume), left_without_copies }

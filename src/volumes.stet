@@ -16,11 +16,22 @@ pub fn add_routes(edit router: http.Router<Text>) {
   router.change("PUT /volumes/:barcode*/tray", move_to_tray)
 }
 
-pub data Volume is Row { barcode: Barcode, owner_id: LibraryId, tray: Text }
+pub data Volume is Row { barcode: Barcode, owner_id: LibraryId, tray: Text, withdrawn_at: Moment? }
 
 pub fn find(edit tx: Tx, barcode: Str) -> Volume {
   code = error.found(PathCode.of(barcode))
   error.found(tx.one<Volume>("select * from {access.volumes()} where barcode = {code}"))
+}
+
+// Like `find`, for a volume that's about to be changed.
+pub fn find_shelved(edit tx: Tx, barcode: Str) -> Volume {
+  volume = find(edit tx, barcode)
+  if volume.withdrawn_at is not none { fail already_withdrawn() }
+  volume
+}
+
+pub fn already_withdrawn() -> error.Error {
+  error.conflict("That volume has been withdrawn.", code: "already_withdrawn")
 }
 
 pub data Work is Json, Row { id: TitleId, name: Text, author: Text? }
@@ -29,6 +40,7 @@ pub data VolumeView is Json {
   barcode: Barcode,
   owner_id: LibraryId,
   tray: Text,
+  withdrawn_at: Moment?,
   titles: List<Work>,
 }
 
@@ -42,6 +54,7 @@ pub fn view(edit tx: Tx, volume: Volume) -> VolumeView {
     barcode: volume.barcode,
     owner_id: volume.owner_id,
     tray: volume.tray,
+    withdrawn_at: volume.withdrawn_at,
     titles: works,
   }
 }
@@ -90,7 +103,7 @@ pub fn title_ids(edit tx: Tx, volume: Volume) -> List<TitleId> {
 data Move is Json { tray: Code }
 
 fn move_to_tray(cataloger: Cataloger, edit tx: Tx, barcode: WithSlashes, move: Move) -> VolumeView {
-  volume = find(edit tx, barcode.text)
+  volume = find_shelved(edit tx, barcode.text)
   tx.must_change("""
     update {access.volumes_to_shelve(cataloger)} set tray = {move.tray}
     where barcode = {volume.barcode}

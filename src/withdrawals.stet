@@ -1,0 +1,73 @@
+// A library asks whether it may take a volume out of the depot, and takes it.
+import error
+import json { Json }
+import server/db { Tx }
+import server/http { WithSlashes }
+import server/row
+import server/verbs { Verbs }
+import ./access { Librarian, Member, TitleId }
+import ./retention { Candidate, Refusal, Work }
+import ./volumes { Volume, VolumeView }
+
+pub fn add_routes(edit router: http.Router<Text>) {
+  router.query("GET /volumes/:barcode*/withdrawal", check_withdrawal)
+  router.change("POST /volumes/:barcode*/withdrawal", withdraw)
+}
+
+data Verdict is Json { is_allowed: Bool, reason: Refusal?, last_copy_of: List<TitleId> }
+
+// A librarian asks for their own library, and the depot's staff for the volume's owner.
+fn check_withdrawal(member: Member, edit tx: Tx, barcode: WithSlashes) -> Verdict {
+  volume = volumes.find(edit tx, barcode.text)
+  candidate = load_candidate(edit tx, volume)
+  reason = candidate.refusal(member.library_id else volume.owner_id)
+  Verdict { is_allowed: reason is none, reason, last_copy_of: candidate.last_copy_of() }
+}
+
+fn withdraw(librarian: Librarian, edit tx: Tx, barcode: WithSlashes) -> VolumeView {
+  // A volume only leaves once the rule has allowed that for this volume and the caller's library.
+  claim before mark_withdrawn(_, _, leaving) {
+    any load_candidate(_, checked) returned found {
+      checked == leaving and found.refusal(librarian.library_id) is none
+    }
+  }
+
+  volume = volumes.find(edit tx, barcode.text)
+  candidate = load_candidate(edit tx, volume)
+  if candidate.refusal(librarian.library_id) is some(reason) { fail error_for(reason) }
+
+  withdrawn = mark_withdrawn(edit tx, librarian, volume)
+  volumes.view(edit tx, withdrawn)
+}
+
+fn load_candidate(edit tx: Tx, volume: Volume) -> Candidate {
+  works = tx.all<Work>("""
+    select link.title_id as id,
+      array(
+        select shelved.barcode from {access.shelved_links()} shelved
+        where shelved.title_id = link.title_id limit 2) as copies
+    from {access.links()} link where link.barcode = {volume.barcode} order by link.position
+    """)
+  Candidate {
+    barcode: volume.barcode,
+    owner_id: volume.owner_id,
+    is_withdrawn: volume.withdrawn_at is not none,
+    works,
+  }
+}
+
+fn mark_withdrawn(edit tx: Tx, librarian: Librarian, volume: Volume) -> Volume {
+  row.required(tx.execute_one<Volume>("""
+    update {access.own_volumes(librarian)} set withdrawn_at = now()
+    where barcode = {volume.barcode} returning *
+    """))
+}
+
+fn error_for(reason: Refusal) -> error.Error {
+  match reason {
+    :not_owner => error.new(403, "Only its owner may withdraw a volume.", code: "not_owner")
+    :already_withdrawn => volumes.already_withdrawn()
+    :last_copy =>
+      error.conflict("That volume holds the depot's last copy of a work.", code: "last_copy")
+  }
+}
