@@ -1,0 +1,79 @@
+// What has to hold across all of the routes.
+import server/access_test { Customer }
+import server/scenarios
+import server/test_db
+import ./helpers {
+  admin, copies_of, new_cataloger, new_holds, new_library, new_title, new_volume, readers_of,
+  send_contents, send_merge, send_relink, send_withdrawal, with_server,
+}
+
+with scenarios
+
+test "whatever fails, a merge is whole or not made, and its retry gets the same reply" {
+  with_server(() => {
+    north = new_library("North")
+    (a, b) = (new_title(north, "A"), new_title(north, "B"))
+    new_volume("v1", north, [b])
+    new_holds(north, b, ["ann", "bo"])
+    new_holds(north, a, ["bo"])
+
+    cataloger = new_cataloger().with_header("idempotency-key", "k")
+    _ = simulate(() => cataloger.post("/titles/{a}/merge", `{"duplicate_id":2}`))
+    is_merged = admin().get("/titles/{b}").int_at("id") == a
+    expect readers_of(a) == if is_merged { ["ann", "bo"] } else { ["bo"] }
+    expect copies_of(a).size == if is_merged { 1 } else { 0 }
+    expect readers_of(b) == ["ann", "bo"] and copies_of(b) == ["v1"]
+
+    retry = cataloger.post("/titles/{a}/merge", `{"duplicate_id":2}`)
+    expect retry.body == `{"id":1,"dropped_hold_ids":[3]}`
+    expect readers_of(a) == ["ann", "bo"] and copies_of(a) == ["v1"]
+  })
+}
+
+// This tries every route that a librarian could, including any that are added later.
+test "no route lets a library change another's volumes, readers or records" {
+  set_time_limit(5m)
+  access_test.run(with_server, set_up_library, [:shared("/*")], read_rows: test_db.rows)
+}
+
+fn set_up_library(name: Str) -> Customer {
+  (library, other) = (new_library(name), new_library("{name}-other"))
+  (title, duplicate) = (new_title(library, name), new_title(other, name))
+  for copy_name in ["a", "b", "c"] {
+    new_volume("{name}-{copy_name}", library, [title])
+    new_volume("{name}-other-{copy_name}", other, [title])
+  }
+
+  new_holds(library, title, ["{name}-1", "{name}-2"])
+  new_holds(other, title, ["{name}-1", "{name}-3"])
+  _ = send_relink("{name}-c", title, duplicate)
+  _ = send_contents("{name}-c", [title, duplicate])
+  _ = admin().put("/volumes/{name}-c/tray", `{"tray":"T2"}`)
+  _ = send_merge(title, duplicate)
+  _ = send_withdrawal(library, "{name}-a")
+  _ = library.desk.delete("/titles/{title}/holds/{name}-2")
+  _ = library.desk.get("/volumes/{name}-b")
+  _ = library.desk.get("/volumes/{name}-b/withdrawal")
+  _ = admin().post("/accounts", `{"name":"Deputy","role":"admin"}`)
+
+  desk = [library.desk]
+  Customer {
+    people: desk,
+    staff: [admin(), new_cataloger()],
+    staff_only: [
+      "/accounts/*",
+      "POST /libraries",
+      "POST /titles/:id/merge",
+      "POST /volumes",
+      "PUT /volumes/*",
+      "POST /volumes/:barcode*/relink",
+    ],
+    never_changes: [
+      (desk, "select * from volume where owner_id <> {library.id}"),
+      (desk, "select * from hold where library_id <> {library.id}"),
+      (desk, "select * from title where library_id <> {library.id}"),
+      (desk, "select * from volume_title"),
+      (desk, "select id, role, library_id, token_hash::text from account"),
+    ],
+  }
+}
