@@ -1,0 +1,141 @@
+#!/usr/bin/env python3
+"""Runs two copies of the built server on one database, with crowds of callers and large requests."""
+import http.client
+import json
+import os
+import secrets
+import subprocess
+import time
+from concurrent.futures import ThreadPoolExecutor
+
+ADMIN = secrets.token_hex(16)
+PORTS = [int(os.environ["PORT"]), int(os.environ["PORT"]) + 1]
+
+
+def send(token, method, path, body=None):
+    connection = http.client.HTTPConnection("127.0.0.1", secrets.choice(PORTS), timeout=60)
+    headers = {"Authorization": f"Bearer {token}", "Content-Type": "application/json"}
+    connection.request(method, path, None if body is None else json.dumps(body), headers)
+    response = connection.getresponse()
+    text = response.read()
+    connection.close()
+    return response.status, json.loads(text) if text else None
+
+
+def call(token, method, path, body=None):
+    status, reply = send(token, method, path, body)
+    assert status < 300, (method, path, status, reply)
+    return reply
+
+
+def together(function, items):
+    with ThreadPoolExecutor(32) as pool:
+        return list(pool.map(function, items))
+
+
+def add_library(name):
+    library = call(ADMIN, "POST", "/libraries", {"name": name})["id"]
+    account = {"name": name, "role": "librarian", "library_id": library}
+    account_id = call(ADMIN, "POST", "/accounts", account)["id"]
+    return library, call(ADMIN, "POST", f"/accounts/{account_id}/token")["token"]
+
+
+def add_title(library, number, heading="A work"):
+    record = {"library_id": library, "record_number": number, "name": heading, "author": heading}
+    return call(ADMIN, "POST", "/titles", record)["id"]
+
+
+def add_volume(barcode, owner, titles):
+    volume = {"barcode": barcode, "owner_id": owner, "tray": "T" * 64, "title_ids": titles}
+    return call(ADMIN, "POST", "/volumes", volume)
+
+
+def every_owner_withdraws_at_once(library, desk):
+    title = add_title(library, "wanted-by-nobody")
+    barcodes = [f"spare-{n}" for n in range(64)]
+    together(lambda barcode: add_volume(barcode, library, [title]), barcodes)
+
+    replies = together(lambda barcode: send(desk, "POST", f"/volumes/{barcode}/withdrawal"), barcodes)
+    refusals = [(status, reply.get("code")) for status, reply in replies if status != 200]
+    assert refusals == [(409, "last_copy")], refusals
+    assert len(call(desk, "GET", f"/titles/{title}")["copies"]) == 1
+
+
+def a_crowd_joins_two_lines_that_are_then_merged(library, desk):
+    titles = [add_title(library, "popular"), add_title(library, "popular-too")]
+    requests = [(title, f"reader-{n}") for n in range(300) for title in titles]
+
+    def place(request):
+        return call(desk, "POST", f"/titles/{request[0]}/holds", {"reader": request[1]})
+
+    holds = together(place, requests)
+    for at, title in enumerate(titles):
+        told = sorted(holds[at::2], key=lambda hold: hold["place"])
+        assert call(desk, "GET", f"/titles/{title}")["line"] == told
+
+    call(ADMIN, "POST", f"/titles/{titles[0]}/merge", {"duplicate_id": titles[1]})
+    earliest = {}
+    for hold in sorted(holds, key=lambda hold: hold["id"]):
+        earliest.setdefault(hold["reader"], hold["id"])
+
+    line = call(desk, "GET", f"/titles/{titles[1]}")["line"]
+    assert [(hold["reader"], hold["id"]) for hold in line] == list(earliest.items())
+
+
+def the_largest_bound_volume(library, desk):
+    heading = "\U0001d504" * 2000
+    titles = together(lambda n: add_title(library, f"pamphlet-{n}", heading), range(1000))
+    barcode = "B" * 64
+    assert [work["id"] for work in add_volume(barcode, library, titles)["titles"]] == titles
+    assert call(desk, "GET", f"/volumes/{barcode}/withdrawal")["last_copy_of"] == titles
+    assert len(call(desk, "GET", "/titles?q=pamphlet")["items"]) == 100
+
+    add_volume("second-set", library, titles[:1])
+    assert send(ADMIN, "PUT", "/volumes/second-set/titles", {"title_ids": titles + [1]})[0] == 400
+    call(ADMIN, "PUT", "/volumes/second-set/titles", {"title_ids": titles})
+    call(desk, "POST", f"/volumes/{barcode}/withdrawal")
+
+    relink = {"from_title_id": titles[0], "to_title_id": titles[1]}
+    reply = call(ADMIN, "POST", "/volumes/second-set/relink", relink)
+    assert reply["left_without_copies"] == titles[:1]
+
+
+def wait_until_up(port):
+    for _ in range(300):
+        try:
+            connection = http.client.HTTPConnection("127.0.0.1", port, timeout=5)
+            connection.request("GET", "/healthz")
+            if connection.getresponse().status == 200:
+                return
+        except OSError:
+            pass
+        time.sleep(0.1)
+    raise SystemExit(f"no server came up on port {port}")
+
+
+def main():
+    servers = []
+    with open("server.log", "w") as log:
+        try:
+            for port in PORTS:
+                settings = dict(os.environ, PORT=str(port), ADMIN_TOKEN=ADMIN)
+                servers.append(subprocess.Popen([os.environ["PROGRAM"]], env=settings, stderr=log))
+            for port in PORTS:
+                wait_until_up(port)
+
+            library, desk = add_library("North")
+            for check in [
+                every_owner_withdraws_at_once,
+                a_crowd_joins_two_lines_that_are_then_merged,
+                the_largest_bound_volume,
+            ]:
+                started = time.monotonic()
+                check(library, desk)
+                print(f"{check.__name__}: {time.monotonic() - started:.1f} s")
+        finally:
+            for server in servers:
+                server.terminate()
+                server.wait()
+
+
+main()
