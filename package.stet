@@ -8,3 +8,8 @@ limits src/main.stet
   // One file says which rows a statement can reach. Plain SQL can reach any (stet doc POSTGRES).
   only src/access may use server/tables
   nobody may use db.unchecked
+
+  // A merge can't write to a volume, and nothing but a merge can touch another library's holds.
+  only src/volumes may use src/access.volumes_to_shelve
+  only src/withdrawals may use src/access.own_volumes
+  only src/merges may use src/access.titles_to_merge, src/access.holds_to_merge
