@@ -56,6 +56,11 @@ fn set_up_library(name: Str) -> Customer {
   _ = library.desk.get("/volumes/{name}-b/withdrawal")
   _ = admin().post("/accounts", `{"name":"Deputy","role":"admin"}`)
 
+  _ = new_title(library, "{name}-second")
+  for list in ["/libraries", "/titles"] {
+    _ = library.desk.get("{list}?after={library.desk.get("{list}?limit=1").text_at("next")}")
+  }
+
   desk = [library.desk]
   Customer {
     people: desk,
