@@ -32,7 +32,7 @@ pub Cataloger is verbs.Caller<Text> {
 }
 
 // Anyone with an account. The depot's own staff, who are catalogers and admins, have no library.
-pub check Member { pub library_id: LibraryId? }
+pub check Member { pub readonly library_id: LibraryId? }
 
 pub Member is verbs.Caller<Text> {
   checks = ["member"]
@@ -42,7 +42,7 @@ pub Member is verbs.Caller<Text> {
 }
 
 // Someone who acts for one library.
-pub check Librarian { pub library_id: LibraryId }
+pub check Librarian { pub readonly library_id: LibraryId }
 
 pub Librarian is verbs.Caller<Text> {
   checks = ["librarian"]

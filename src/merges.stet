@@ -41,7 +41,8 @@ fn move_copies(edit tx: Tx, cataloger: Cataloger, duplicate: TitleId, survivor: 
   // A volume that's linked to both titles is one copy, and not two.
   tx.execute("""
     delete from {links} where title_id = {duplicate}
-      and barcode in (select kept.barcode from {access.links()} kept where kept.title_id = {survivor})
+      and barcode in (
+        select kept.barcode from {access.links()} kept where kept.title_id = {survivor})
     """)
   tx.execute("update {links} set title_id = {survivor} where title_id = {duplicate}")
 }
