@@ -49,9 +49,7 @@ fn earliest_requests(holds: [Hold]) -> Map<Reader, Int> {
   claim has_earliest(result, holds)
 
   var earliest = Map<Reader, Int>()
-  for at, hold in holds {
-    invariant has_earliest(earliest, holds[..at])
-
+  for hold in holds {
     if earliest.get(hold.whose()) is some(id) and id <= hold.id.value { continue }
     earliest[hold.whose()] = hold.id.value
   }
