@@ -10,6 +10,7 @@ import ./helpers {
 with scenarios
 
 test "whatever fails, a merge is whole or not made, and its retry gets the same reply" {
+  set_time_limit(5m)
   with_server(() => {
     north = new_library("North")
     (a, b) = (new_title(north, "A"), new_title(north, "B"))
