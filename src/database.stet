@@ -112,5 +112,18 @@ pub Migrations is db.Schema {
             where other.title_id = link.title_id and spare.withdrawn_at is null))
         """,
     ),
+
+    // A volume that came back on paper would count as a spare for the real last copy.
+    db_rules.on_update(
+      "withdrawal_is_final",
+      "volume",
+      """
+        old.withdrawn_at is null or (new.withdrawn_at = old.withdrawn_at and new.tray = old.tray)
+        """,
+    ),
+
+    // Either would free a barcode, to be added again with another owner or with no withdrawal.
+    db_rules.on_delete("volume_stays_on_record", "volume", "false"),
+    db_rules.on_update("barcode_never_changes", "volume", "new.barcode = old.barcode"),
   ]
 }

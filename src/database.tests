@@ -2,17 +2,23 @@
 import sql
 import server/scenarios
 import server/test_db
-import ./helpers { new_holds, new_library, new_title, new_volume, send_merge, with_server }
+import ./helpers {
+  new_holds, new_library, new_title, new_volume, send_merge, send_withdrawal, with_server,
+}
 
 with scenarios
 
-// Returns why the database refused the statement, or none if it ran.
-fn refusal_of(statement: Sql) -> Text? {
+// Runs the statements as one transaction. Returns why the database refused it, or "it ran".
+fn outcome_of(statements: [Sql]) -> Text {
   with db.Pool = db.new_pool(), db.Db = test_db.of_scene() {
-    db.transaction(tx => tx.execute(db.unchecked(statement))) catch e { return "{e}" }
+    db.transaction(tx => {
+      for statement in statements { tx.execute(db.unchecked(statement)) }
+    }) catch e {
+      return "{e}"
+    }
   }
 
-  none
+  "it ran"
 }
 
 test "the database refuses a write that breaks a rule" {
@@ -36,8 +42,54 @@ test "the database refuses a write that breaks a rule" {
       ("update title set merged_into = 1 where id = 2", "merged_title_is_empty"),
       ("update title set merged_into = 3 where id = 3", "merged_title_is_empty"),
     ]
-    for (statement, rule) in writes { expect (refusal_of(statement) else "it ran").contains(rule) }
+    for (statement, rule) in writes { expect outcome_of([statement]).contains(rule) }
 
-    expect refusal_of("update volume set withdrawn_at = now() where barcode = 'spare'") is none
+    expect outcome_of(["update volume set withdrawn_at = now() where barcode = 'spare'"])
+      == "it ran"
+  })
+}
+
+test "a withdrawn volume can't be put back or moved, and is no spare for the last copy" {
+  with_server(() => {
+    north = new_library("North")
+    (a, b, c) = (new_title(north, "A"), new_title(north, "B"), new_title(north, "C"))
+    new_volume("bound", north, [a, b, c])
+    new_volume("spare", north, [a, b])
+    new_volume("gone", north, [c])
+    expect outcome_of(["update volume set withdrawn_at = now() where barcode <> 'spare'"])
+      .contains("last_copy_stays")
+    expect send_withdrawal(north, "gone").status() == 200
+
+    writes: List<(Sql, Str)> = [
+      ("update volume set withdrawn_at = null", "withdrawal_is_final"),
+      ("update volume set withdrawn_at = withdrawn_at + interval '1 day'", "withdrawal_is_final"),
+      ("update volume set tray = 'T2' where barcode = 'gone'", "withdrawal_is_final"),
+      ("update volume set withdrawn_at = now() where barcode = 'bound'", "last_copy_stays"),
+    ]
+    for (statement, rule) in writes { expect outcome_of([statement]).contains(rule) }
+  })
+}
+
+test "a volume can't be replaced by one with its barcode and another owner" {
+  with_server(() => {
+    (north, _) = (new_library("North"), new_library("South"))
+    new_volume("v1", north, [new_title(north, "A")])
+
+    // db_rules refuses to truncate a table that has a rule, and doesn't say which.
+    expect outcome_of(["truncate volume cascade"]) == "it failed"
+
+    removals: List<(Sql, Str)> = [
+      ("delete from volume", "volume_stays_on_record"),
+      ("update volume set barcode = 'v2'", "barcode_never_changes"),
+    ]
+    for (removal, rule) in removals {
+      outcome = outcome_of([
+        "delete from volume_title",
+        removal,
+        "insert into volume (barcode, owner_id, tray) values ('v1', 2, 'T1')",
+        "insert into volume_title select barcode, 1, 0 from volume",
+      ])
+      expect outcome.contains(rule)
+    }
   })
 }
