@@ -125,5 +125,21 @@ pub Migrations is db.Schema {
     // Either would free a barcode, to be added again with another owner or with no withdrawal.
     db_rules.on_delete("volume_stays_on_record", "volume", "false"),
     db_rules.on_update("barcode_never_changes", "volume", "new.barcode = old.barcode"),
+
+    // A hold is only deleted once it's marked as ended by its own library, or if its reader is left
+    // with an earlier place. An older build doesn't mark holds, so it couldn't end any.
+    db.step("mark_ended_holds", "alter table hold add column ended_by bigint"),
+    db_rules.on_delete(
+      "reader_stays_in_line",
+      "hold",
+      """
+        old.ended_by = old.library_id
+          or old.id > (
+            select kept.id from hold kept
+            where kept.library_id = old.library_id and kept.reader = old.reader
+              and kept.title_id = (
+                select coalesce(merged_into, id) from title where title.id = old.title_id))
+        """,
+    ).block_rollback(),
   ]
 }

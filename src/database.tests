@@ -3,7 +3,8 @@ import sql
 import server/scenarios
 import server/test_db
 import ./helpers {
-  new_holds, new_library, new_title, new_volume, send_merge, send_withdrawal, with_server,
+  new_holds, new_library, new_title, new_volume, readers_of, send_merge, send_withdrawal,
+  with_server,
 }
 
 with scenarios
@@ -91,5 +92,56 @@ test "a volume can't be replaced by one with its barcode and another owner" {
       ])
       expect outcome.contains(rule)
     }
+  })
+}
+
+test "a reader only leaves a line once their own library has ended their hold" {
+  with_server(() => {
+    (north, south) = (new_library("North"), new_library("South"))
+    a = new_title(north, "A")
+    new_holds(north, a, ["ann"])
+    new_holds(south, a, ["bo"])
+
+    as_north: Sql = "update hold set ended_by = 1"
+    end_ann: Sql = "delete from hold where reader = 'ann'"
+    expect outcome_of([end_ann]).contains("reader_stays_in_line")
+    expect outcome_of([as_north, "delete from hold"]).contains("reader_stays_in_line")
+    expect outcome_of([as_north, end_ann]) == "it ran"
+    expect readers_of(a) == ["bo"]
+  })
+}
+
+// Merges title 2 into title 1, with `drop` as its way to drop holds.
+fn outcome_of_merge(drop: Sql) -> Text {
+  outcome_of([
+    drop,
+    "update hold set title_id = 1 where title_id = 2",
+    "update title set merged_into = 1 where id = 2",
+  ])
+}
+
+test "a merge may only drop a hold whose reader keeps an earlier place in that line" {
+  with_server(() => {
+    (north, south) = (new_library("North"), new_library("South"))
+    (a, b, other) = (new_title(north, "A"), new_title(north, "B"), new_title(north, "C"))
+    new_holds(north, other, ["cy"])     // Hold 1
+    new_holds(north, b, ["ann"])        // 2
+    new_holds(north, a, ["bo", "ann"])  // 3 and 4
+    new_holds(north, b, ["bo", "cy"])   // 5 and 6
+    new_holds(south, b, ["ann"])        // 7
+
+    wrong_drops: List<Sql> = [
+      "delete from hold where id in (2, 5)",     // An earlier place, in the duplicate's line
+      "delete from hold where id in (3, 4)",     // An earlier place, in the survivor's
+      "delete from hold where id in (2, 4, 5)",  // Both of a reader's places
+      "delete from hold where id in (4, 5, 6)",  // A reader who waits for another title too
+      "delete from hold where id in (4, 5, 7)",  // Another library's reader of the same code
+    ]
+    for drop in wrong_drops {
+      expect outcome_of_merge(drop).contains("reader_stays_in_line")
+    }
+
+    expect outcome_of_merge("delete from hold where id in (4, 5)") == "it ran"
+    expect readers_of(a) == ["ann", "bo", "cy", "ann"]
   })
 }

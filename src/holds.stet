@@ -59,7 +59,9 @@ fn place_hold(librarian: Librarian, edit tx: Tx, id: TitleId, new: NewHold) -> C
 fn end_hold(librarian: Librarian, edit tx: Tx, id: TitleId, reader: WithSlashes) {
   title = titles.find(edit tx, id)
   code = error.found(PathCode.of(reader.text))
-  tx.must_change("""
-    delete from {access.own_holds(librarian)} where title_id = {title.id} and reader = {code}
-    """)
+  hold = access.own_holds(librarian).where("title_id = {title.id} and reader = {code}")
+
+  // Without this mark, the database refuses to let a reader leave a line.
+  tx.must_change("update {hold} set ended_by = {librarian.library_id}")
+  tx.must_change("delete from {hold}")
 }
