@@ -29,13 +29,33 @@ fn placed(hold: Hold, place: Int) -> Place {
   Place { place, id, library_id, reader, requested_at }
 }
 
+// The line is sorted here and not by the statement, since a proof can't see what SQL does.
 pub fn line_of(edit tx: Tx, title_id: TitleId) -> List<Hold> {
-  tx.all<Hold>("select * from {access.holds()} where title_id = {title_id} order by id")
+  claim if succeeds { lines.is_in_request_order(result) }
+  claim if succeeds {
+    last Tx.all<Hold> returned rows and is_permutation(result, rows)
+  }
+
+  var line = tx.all<Hold>("select * from {access.holds()} where title_id = {title_id}")
+  line.sort_by_int(hold => hold.id.value)
+  line
 }
 
-pub fn places(edit tx: Tx, title_id: TitleId) -> List<Place> {
-  line = line_of(edit tx, title_id)
+pub fn places(line: [Hold]) -> List<Place> {
+  claim shows_line(result, line)
+
   List.filled_by(line.size, at => placed(line[at], at + 1))
+}
+
+// True if each hold is shown where it stands, as it is, and numbered from 1.
+pub spec fn shows_line(shown: [Place], line: [Hold]) -> Bool {
+  shown.size == line.size and every at, hold in line {
+    shown[at].place == at + 1
+      and shown[at].id == hold.id
+      and shown[at].library_id == hold.library_id
+      and shown[at].reader == hold.reader
+      and shown[at].requested_at == hold.requested_at
+  }
 }
 
 data NewHold is Json { reader: PathCode }

@@ -6,6 +6,12 @@ import ./access { HoldId, LibraryId }
 // Times wouldn't do, since they can tie and a clock can be set back.
 pub data Hold is Row { id: HoldId, library_id: LibraryId, reader: Text, requested_at: Moment }
 
+pub spec fn is_in_request_order(line: [Hold]) -> Bool {
+  every behind in 0..line.size {
+    every ahead in 0..behind { line[ahead].id.value <= line[behind].id.value }
+  }
+}
+
 // Libraries choose their readers' codes separately, so a code alone isn't a person.
 data Reader { library_id: LibraryId, code: Text }
 

@@ -28,6 +28,20 @@ data TitleView is Json {
 }
 
 fn show_title(_: SignedIn<Text>, edit tx: Tx, id: TitleId) -> TitleView {
+  // The view has the whole line of the title that it names.
+  claim if succeeds {
+    last holds.line_of(title_id: result.id) returned line and holds.shows_line(result.line, line)
+  }
+
+  // Nobody is given a place behind someone who asked later, whichever title each asked for.
+  claim if succeeds {
+    every a in result.line {
+      every b in result.line {
+        if a.id.value < b.id.value { a.place < b.place }
+      }
+    }
+  }
+
   title = titles.find(edit tx, id)
   TitleView {
     id: title.id,
@@ -35,7 +49,7 @@ fn show_title(_: SignedIn<Text>, edit tx: Tx, id: TitleId) -> TitleView {
     author: title.author,
     records: titles.records_in(edit tx, title.id),
     copies: copies_of(edit tx, title.id),
-    line: holds.places(edit tx, title.id),
+    line: holds.places(holds.line_of(edit tx, title.id)),
   }
 }
 
