@@ -21,6 +21,34 @@ spec fn is_same_reader(a: Hold, b: Hold) -> Bool {
   a.library_id == b.library_id and a.reader == b.reader
 }
 
+// True if `ids` are those of the holds whose reader has an earlier one, and of no others.
+pub spec fn are_later_places(ids: [HoldId], holds: [Hold]) -> Bool {
+  every id: HoldId {
+    ids.has(id) == any hold in holds {
+      hold.id == id
+        and any other in holds { is_same_reader(other, hold) and other.id.value < id.value }
+    }
+  }
+}
+
+// True if, once those holds have gone, each reader still has a place as early as any that they had.
+pub spec fn costs_nobody_a_place(ids: [HoldId], holds: [Hold]) -> Bool {
+  every hold in holds {
+    any kept in holds {
+      not ids.has(kept.id) and is_same_reader(kept, hold) and kept.id.value <= hold.id.value
+    }
+  }
+}
+
+// The table's primary key sees to this, which a proof can't know.
+pub spec fn has_unique_ids(holds: [Hold]) -> Bool {
+  every a in holds {
+    every b in holds {
+      if a.id == b.id { a == b }
+    }
+  }
+}
+
 // Returns the holds to drop when `holds`, in any order, become one line. The rest keep their ids,
 // which interleaves them in the order that they were requested.
 pub fn later_places(holds: [Hold]) -> List<Hold> {

@@ -21,6 +21,12 @@ import ./volumes
 import ./titles
 import ./accounts
 
+// No route gets round the merge's claims, by another way to other libraries' holds.
+claim never uses access.holds_to_merge except [merges.drop_holds, merges.move_holds]
+claim never uses merges.drop_holds except [merges.move_line]
+claim never uses merges.move_holds except [merges.move_line]
+claim never uses merges.move_line except [merges.merge]
+
 fn add_routes(edit router: http.Router<Text>) {
   libraries.add_routes(edit router)
   accounts.add_routes(edit router)

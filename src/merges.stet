@@ -7,7 +7,7 @@ import server/http
 import server/verbs { Verbs }
 import ./access { Cataloger, HoldId, TitleId }
 import ./holds
-import ./lines
+import ./lines { Hold }
 import ./titles
 
 pub fn add_routes(edit router: http.Router<Text>) { router.change("POST /titles/:id/merge", merge) }
@@ -18,6 +18,18 @@ data Merge is Json { duplicate_id: TitleId }
 data Merged is Json { id: TitleId, dropped_hold_ids: List<HoldId> }
 
 fn merge(cataloger: Cataloger, edit tx: Tx, id: TitleId, request: Merge) -> Merged {
+  // The lines that are joined are those of the two titles that were named.
+  claim before move_line(_, _, from, to) {
+    from != to
+      and titles.resolve(id: request.duplicate_id) returned from
+      and any titles.find(_, named) returned title { named == id and title.id == to }
+  }
+
+  // No merge leaves that out, and its reply says what was dropped.
+  claim if succeeds {
+    last move_line(survivor: result.id) returned ids and ids == result.dropped_hold_ids
+  }
+
   survivor = titles.find(edit tx, id).id
   duplicate = titles.resolve(edit tx, request.duplicate_id)
   if duplicate == survivor {
@@ -54,11 +66,40 @@ fn move_line(
   duplicate: TitleId,
   survivor: TitleId,
 ) -> List<HoldId> {
+  // The holds that go are exactly the later places in both whole lines.
+  claim before drop_holds(_, _, ids) {
+    any holds.line_of(_, a) returned first {
+      any holds.line_of(_, b) returned second {
+        a == survivor and b == duplicate and is_right_to_drop(ids, first + second)
+      }
+    }
+  }
+
+  // The duplicate's other holds then join the survivor's line.
+  claim before move_holds(_, _, from, to) {
+    from == duplicate and to == survivor and drop_holds called
+  }
+
+  claim if succeeds { drop_holds(ids: result) called and move_holds called }
+
   both_lines = holds.line_of(edit tx, survivor) + holds.line_of(edit tx, duplicate)
   dropped = lines.later_places(both_lines).map(hold => hold.id)
-
-  rows = access.holds_to_merge(cataloger)
-  tx.execute("delete from {rows} where id = any({dropped})")
-  tx.execute("update {rows} set title_id = {survivor} where title_id = {duplicate}")
+  drop_holds(edit tx, cataloger, dropped)
+  move_holds(edit tx, cataloger, duplicate, survivor)
   dropped
+}
+
+spec fn is_right_to_drop(ids: [HoldId], both_lines: [Hold]) -> Bool {
+  lines.are_later_places(ids, both_lines)
+    and if lines.has_unique_ids(both_lines) { lines.costs_nobody_a_place(ids, both_lines) }
+}
+
+fn drop_holds(edit tx: Tx, cataloger: Cataloger, ids: [HoldId]) {
+  tx.execute("delete from {access.holds_to_merge(cataloger)} where id = any({ids})")
+}
+
+fn move_holds(edit tx: Tx, cataloger: Cataloger, from: TitleId, to: TitleId) {
+  tx.execute(
+    "update {access.holds_to_merge(cataloger)} set title_id = {to} where title_id = {from}"
+  )
 }
