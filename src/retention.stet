@@ -6,8 +6,11 @@ import ./access { Barcode, LibraryId, TitleId }
 // A work, with some of the volumes on the shelves that hold it. Any two are enough to decide by.
 pub data Work is Row { id: TitleId, copies: List<Barcode> }
 
+// A volume with no works would seem to be the last copy of nothing, and so free to go.
+pub type Works = List<Work> where not it.is_empty()
+
 // A volume that a library might withdraw, and all of the works that are bound in it.
-pub data Candidate { barcode: Barcode, owner_id: LibraryId, is_withdrawn: Bool, works: List<Work> }
+pub data Candidate { barcode: Barcode, owner_id: LibraryId, is_withdrawn: Bool, works: Works }
 
 pub type Refusal = not_owner | already_withdrawn | last_copy
 pub Refusal is Json
@@ -37,6 +40,13 @@ pub fn Candidate.refusal(self, library_id: LibraryId) -> Refusal? {
   claim if result is none {
     every work in @works {
       work.copies.size - work.copies.count(barcode => barcode == @barcode) >= 1
+    }
+  }
+
+  // A volume never goes merely because nothing was found.
+  claim if result is none {
+    any work in @works {
+      any other in work.copies { other != @barcode }
     }
   }
 

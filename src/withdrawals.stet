@@ -6,7 +6,7 @@ import server/http { WithSlashes }
 import server/row
 import server/verbs { Verbs }
 import ./access { Librarian, Member, TitleId }
-import ./retention { Candidate, Refusal, Work }
+import ./retention { Candidate, Refusal, Work, Works }
 import ./volumes { Volume, VolumeView }
 
 pub fn add_routes(edit router: http.Router<Text>) {
@@ -41,6 +41,15 @@ fn withdraw(librarian: Librarian, edit tx: Tx, barcode: WithSlashes) -> VolumeVi
 }
 
 fn load_candidate(edit tx: Tx, volume: Volume) -> Candidate {
+  // The rule is asked about this very volume, and all of the works that were found in it.
+  claim if succeeds {
+    result.barcode == volume.barcode
+      and result.owner_id == volume.owner_id
+      and result.is_withdrawn == (volume.withdrawn_at is not none)
+      and last Tx.all<Work> returned rows
+      and result.works == rows
+  }
+
   works = tx.all<Work>("""
     select link.title_id as id,
       array(
@@ -52,7 +61,7 @@ fn load_candidate(edit tx: Tx, volume: Volume) -> Candidate {
     barcode: volume.barcode,
     owner_id: volume.owner_id,
     is_withdrawn: volume.withdrawn_at is not none,
-    works,
+    works: Works.of(works) else fail error.other("no works were found in a volume"),
   }
 }
 

@@ -1,5 +1,6 @@
 import tasks
 import server/scenarios
+import server/test_db
 import ./helpers {
   admin, copies_of, new_library, new_title, new_volume, refusal, send_contents, send_merge,
   send_relink, send_withdrawal, volume_body, with_server, works_in,
@@ -46,6 +47,44 @@ test "a bound volume stays until each of its works has another copy, as a merge 
     _ = send_merge(other_kim, kim)
     expect refusal(send_withdrawal(south, "bound")) == "403 not_owner"
     expect send_withdrawal(north, "bound").status() == 200
+  })
+}
+
+test "any one work without a spare keeps a bound volume, wherever it's bound" {
+  with_server(() => {
+    north = new_library("North")
+    works = ["A", "B", "C", "D", "E"].map(name => new_title(north, name))
+    for barcode in ["bound", "gone1", "gone2", "spare"] { new_volume(barcode, north, works) }
+    for barcode in ["gone1", "gone2"] { expect send_withdrawal(north, barcode).status() == 200 }
+
+    for rare in works {
+      _ = send_contents("spare", works.filter(work => work != rare))
+      expect north.desk.get("/volumes/bound/withdrawal").json_at("last_copy_of") == "[{rare}]"
+      expect refusal(send_withdrawal(north, "bound")) == "409 last_copy"
+    }
+
+    _ = send_contents("spare", works)
+    expect send_withdrawal(north, "bound").status() == 200
+  })
+}
+
+// The database has no such volume, so only a slip in the query could lead here.
+test "a volume whose works can't be found is an error, and isn't free to go" {
+  with_server(() => {
+    volume = Volume {
+      barcode: access.Barcode("v1"),
+      owner_id: access.LibraryId(1),
+      tray: "T1",
+      withdrawn_at: none,
+    }
+
+    with db.Pool = db.new_pool(), db.Db = test_db.of_scene() {
+      expect db.snapshot(tx => load_candidate(edit tx, volume)) fails error.Error {
+        status: 500,
+        cause: :other,
+        ..,
+      }
+    }
   })
 }
 

@@ -92,6 +92,10 @@ def the_largest_bound_volume(library, desk):
 
     add_volume("second-set", library, titles[:1])
     assert send(ADMIN, "PUT", "/volumes/second-set/titles", {"title_ids": titles + [1]})[0] == 400
+    call(ADMIN, "PUT", "/volumes/second-set/titles", {"title_ids": titles[:-1]})
+    status, reply = send(desk, "POST", f"/volumes/{barcode}/withdrawal")
+    assert (status, reply.get("code")) == (409, "last_copy"), (status, reply)
+
     call(ADMIN, "PUT", "/volumes/second-set/titles", {"title_ids": titles})
     call(desk, "POST", f"/volumes/{barcode}/withdrawal")
 
