@@ -27,6 +27,10 @@ claim never uses merges.drop_holds except [merges.move_line]
 claim never uses merges.move_holds except [merges.move_line]
 claim never uses merges.move_line except [merges.merge]
 
+// Nor does a librarian have another way to write to a volume.
+claim never uses access.own_volumes except [withdrawals.mark_withdrawn]
+claim never uses withdrawals.mark_withdrawn except [withdrawals.withdraw]
+
 fn add_routes(edit router: http.Router<Text>) {
   libraries.add_routes(edit router)
   accounts.add_routes(edit router)

@@ -36,6 +36,15 @@ pub fn Candidate.refusal(self, library_id: LibraryId) -> Refusal? {
       and not @is_withdrawn
       and every work in @works { not @is_last_copy_of(work) })
 
+  // A refusal gives a reason that's true.
+  claim if result is some(reason) {
+    match reason {
+      :not_owner => library_id != @owner_id
+      :already_withdrawn => @is_withdrawn
+      :last_copy => any work in @works { @is_last_copy_of(work) }
+    }
+  }
+
   // Once the volume has gone, each of its works can still be read.
   claim if result is none {
     every work in @works {

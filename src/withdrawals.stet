@@ -5,7 +5,7 @@ import server/db { Tx }
 import server/http { WithSlashes }
 import server/row
 import server/verbs { Verbs }
-import ./access { Librarian, Member, TitleId }
+import ./access { Librarian, LibraryId, Member, TitleId }
 import ./retention { Candidate, Refusal, Work, Works }
 import ./volumes { Volume, VolumeView }
 
@@ -16,8 +16,24 @@ pub fn add_routes(edit router: http.Router<Text>) {
 
 data Verdict is Json { is_allowed: Bool, reason: Refusal?, last_copy_of: List<TitleId> }
 
+// True if this request has loaded the volume, and `answer` is the rule's for the asker. The check
+// and the withdrawal are both held to it, so they agree whenever they find the same rows.
+spec fn is_answer(answer: Refusal?, barcode: Str, asker: LibraryId?) -> Bool {
+  any volumes.find(_, named) returned volume {
+    any load_candidate(_, checked) returned found {
+      named == barcode and checked == volume and found.refusal(asker else volume.owner_id) == answer
+    }
+  }
+}
+
 // A librarian asks for their own library, and the depot's staff for the volume's owner.
 fn check_withdrawal(member: Member, edit tx: Tx, barcode: WithSlashes) -> Verdict {
+  claim if succeeds { is_answer(result.reason, barcode.text, member.library_id) }
+  claim if succeeds { result.is_allowed == (result.reason is none) }
+
+  // A library is never told that it may take a volume which is listed as a last copy.
+  claim if succeeds and result.is_allowed { result.last_copy_of.is_empty() }
+
   volume = volumes.find(edit tx, barcode.text)
   candidate = load_candidate(edit tx, volume)
   reason = candidate.refusal(member.library_id else volume.owner_id)
@@ -29,6 +45,21 @@ fn withdraw(librarian: Librarian, edit tx: Tx, barcode: WithSlashes) -> VolumeVi
   claim before mark_withdrawn(_, _, leaving) {
     any load_candidate(_, checked) returned found {
       checked == leaving and found.refusal(librarian.library_id) is none
+    }
+  }
+
+  // It's the volume that was named, and the check would have allowed it.
+  claim before mark_withdrawn(_, _, leaving) {
+    volumes.find(barcode: barcode.text) returned leaving
+      and is_answer(none, barcode.text, librarian.library_id)
+  }
+
+  // What the check would allow goes ahead, and what it would refuse fails with the same reason.
+  claim after load_candidate(_, checked) returned found {
+    if found.refusal(librarian.library_id) is some(reason) {
+      fails error.Error { code, .. } and code == reason.name
+    } else {
+      mark_withdrawn(volume: checked) called
     }
   }
 
@@ -73,6 +104,8 @@ fn mark_withdrawn(edit tx: Tx, librarian: Librarian, volume: Volume) -> Volume {
 }
 
 fn error_for(reason: Refusal) -> error.Error {
+  claim result.code == reason.name
+
   match reason {
     :not_owner => error.new(403, "Only its owner may withdraw a volume.", code: "not_owner")
     :already_withdrawn => volumes.already_withdrawn()
