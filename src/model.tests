@@ -1,159 +1,297 @@
-// The server against a plain model of the spec, which shares no code with it. The model moves
-// nothing in a merge. It only notes that two records are one work, and works out the rest each
-// time.
-import server/scenarios
+// The server against a plain model of the spec, which shares no code with it. The model moves no
+// hold or copy in a merge. It notes that two records are one work, and works out the rest later.
+import json
+import server/scenarios { Reply }
 import ./helpers {
-  admin, column, new_library, new_title, new_volume, send_contents, send_hold, send_merge,
-  send_relink, send_withdrawal, with_server,
+  Branch, admin, column, new_library, new_title, new_volume, send_contents, send_hold, send_merge,
+  send_relink, send_withdrawal, volume_body, with_server,
 }
 
 with scenarios
+
+// ## The model
 
 // There are few of each, so that the steps often meet.
 type Library = north | south
 type Record = a | b | c | d
 type Code = ann | bo
-type Book = v1 | v2 | v3 | v4
+type Book = v1 | v2 | v3 | v4 | v5
+type Tray = upper | lower
+type Contents = List<Record> where 1 <= it.size <= 5
 
 data Request { record: Record, library: Library, code: Code }
-data Volume { book: Book, owner: Library, records: List<Record>, is_shelved: Bool = true }
+
+data Volume {
+  book: Book,
+  owner: Library,
+  records: List<Record>,
+  tray: Text = "T1",
+  is_shelved: Bool = true,
+}
 
 data Model {
   // For each record, the one that it has been merged into, or itself.
   work_of: List<Record> = [:a, :b, :c, :d],
   requests: List<Request> = [],  // oldest first
+
+  // Only v3's third work keeps it in the depot. v5 has yet to arrive.
   volumes: List<Volume> = [
     Volume { book: :v1, owner: :north, records: [:a] },
     Volume { book: :v2, owner: :south, records: [:a, :b] },
-    Volume { book: :v3, owner: :north, records: [:b, :c] },
+    Volume { book: :v3, owner: :north, records: [:a, :b, :c] },
     Volume { book: :v4, owner: :south, records: [:d] },
   ],
 }
 
-fn Model.is_one_work(self, x: Record, y: Record) -> Bool { @work_of[Int(x)] == @work_of[Int(y)] }
+fn Model.work(self, record: Record) -> Record { @work_of[Int(record)] }
+
+// Each work once, in the order that they're bound.
+fn Model.works_in(self, volume: Volume) -> List<Record> {
+  Set.of(volume.records.map(record => @work(record))).keys()
+}
 
 fn Model.copies(self, record: Record) -> List<Volume> {
-  @volumes.filter(
-    volume => volume.is_shelved and volume.records.any(held => @is_one_work(held, record))
-  )
+  @volumes.filter(volume => volume.is_shelved and @works_in(volume).has(@work(record)))
 }
 
 fn Model.line(self, record: Record) -> List<(Library, Code)> {
   var line = List<(Library, Code)>()
   for request in @requests {
-    if @is_one_work(request.record, record) { line.push_unique((request.library, request.code)) }
+    if @work(request.record) == @work(record) { line.push_unique((request.library, request.code)) }
   }
 
   line
 }
 
+fn Model.last_copy_of(self, volume: Volume) -> List<Record> {
+  @works_in(volume).filter(work => @copies(work) == [volume])
+}
+
+fn Model.why_it_stays(self, volume: Volume, asker: Library) -> Text? {
+  if volume.owner != asker { return "not_owner" }
+  if not volume.is_shelved { return "already_withdrawn" }
+  if not @last_copy_of(volume).is_empty() { return "last_copy" }
+  none
+}
+
+// ## Steps
+
 type Step =
   | hold(Request)
   | end_hold(Request)
   | merge(Record, Record)
+  | add_v5(Library, Contents)
+  | move(Book, Tray)
   | relink(Book, Record, Record)
-  | bind(Book, Record, Record)
+  | bind(Book, Contents)
   | withdraw(Book, Library)
 
-// Returns the status that the server should reply with.
-fn Model.apply(edit self, step: Step) -> Int {
+// What a step's reply says.
+type Outcome =
+  | done(status: Int)
+  | placed(place: Int)
+  | merged(id: Int, dropped_holds: Int)
+  | relinked(left_without_copies: List<Int>)
+  | not_found
+  | refused(status: Int, code: Text)
+
+fn Model.apply(edit self, step: Step) -> Outcome {
+  if step is :move(book, _) | :relink(book, _, _) | :bind(book, _) {
+    volume = @volumes.get(Int(book)) else return :not_found
+    if not volume.is_shelved { return :refused(409, "already_withdrawn") }
+  }
+
   before = copy self
   match step {
     :hold(new) => {
-      if @line(new.record).has((new.library, new.code)) { return 409 }
+      if @line(new.record).has((new.library, new.code)) { return :refused(409, "already_in_line") }
       @requests.push(new)
-      201
+      :placed(@line(new.record).size)
     }
     :end_hold(ended) => {
       @requests.retain(request => {
         (request.library, request.code) != (ended.library, ended.code)
-          or not before.is_one_work(request.record, ended.record)
+          or before.work(request.record) != before.work(ended.record)
       })
 
-      if @requests == before.requests { 404 } else { 204 }
+      if @requests == before.requests { :not_found } else { :done(204) }
     }
-    :merge(survivor, duplicate) => {
-      if @is_one_work(survivor, duplicate) { return 409 }
-      for record in Record.all {
-        if before.is_one_work(record, duplicate) {
-          @work_of[Int(record)] = before.work_of[Int(survivor)]
-        }
-      }
-
-      200
+    :merge(survivor, duplicate) => @merge(before.work(survivor), before.work(duplicate))
+    :add_v5(owner, records) => {
+      if @volumes.any(volume => volume.book == :v5) { return :refused(409, "barcode_taken") }
+      @volumes.push(Volume { book: :v5, owner, records })
+      :done(201)
+    }
+    :move(book, tray) => {
+      @volumes[Int(book)].tray = tray.name
+      :done(200)
     }
     :relink(book, wrong, right) => {
-      if not @copies(wrong).any(volume => volume.book == book) { return 409 }
-      @volumes[Int(book)].records.retain(held => not before.is_one_work(held, wrong))
-      @volumes[Int(book)].records.push(right)
-      200
+      var works = @works_in(@volumes[Int(book)])
+      at = works.find(@work(wrong)) else return :refused(409, "not_linked")
+      works[at] = right
+      @rebind(book, works)
     }
-    :bind(book, first, second) => {
-      if not @volumes[Int(book)].is_shelved { return 409 }
-      @volumes[Int(book)].records = [first, second]
-      200
-    }
+    :bind(book, records) => @rebind(book, records)
     :withdraw(book, library) => {
-      volume = before.volumes[Int(book)]
-      if volume.owner != library { return 403 }
-      if not volume.is_shelved or volume.records.any(held => @copies(held).size == 1) { return 409 }
+      volume = before.volumes.get(Int(book)) else return :not_found
+      if @why_it_stays(volume, library) is some(reason) {
+        return :refused(if reason == "not_owner" { 403 } else { 409 }, reason)
+      }
+
       @volumes[Int(book)].is_shelved = false
-      200
+      :done(200)
     }
   }
 }
 
+fn Model.merge(edit self, survivor: Record, duplicate: Record) -> Outcome {
+  if survivor == duplicate { return :refused(409, "same_title") }
+
+  before = copy self
+  @work_of = before.work_of.map(work => if work == duplicate { survivor } else { work })
+
+  // A volume that held both lists the work where the survivor was.
+  for edit volume in @volumes {
+    if before.works_in(volume).has(survivor) {
+      volume.records.retain(held => before.work(held) != duplicate)
+    }
+  }
+
+  places = before.line(survivor).size + before.line(duplicate).size
+  :merged(id_of(survivor), places - @line(survivor).size)
+}
+
+fn Model.rebind(edit self, book: Book, records: [Record]) -> Outcome {
+  with_copies = Record.all.filter(work => @work(work) == work and not @copies(work).is_empty())
+  @volumes[Int(book)].records = records
+  :relinked(with_copies.filter(work => @copies(work).is_empty()).map(id_of))
+}
+
+// ## The server
+
 // The server's ids count from 1, in the order that the test adds things.
 fn id_of(record: Record) -> Int { Int(record) + 1 }
 
-fn send(step: Step, branches: [helpers.Branch]) -> Int {
+// Gives the server the model's libraries, titles and volumes, and gives both the waiting readers.
+fn set_up(edit model: Model, waiting: [Request]) -> List<Branch> {
+  branches = Library.all.map(library => new_library(library.name))
+  for record in Record.all { _ = new_title(branches[0], record.name) }
+  for volume in model.volumes {
+    new_volume(volume.book.name, branches[Int(volume.owner)], volume.records.map(id_of))
+  }
+
+  for request in waiting {
+    expect send(:hold(request), branches) == model.apply(:hold(request))
+  }
+
+  branches
+}
+
+fn send(step: Step, branches: [Branch]) -> Outcome {
   reply = match step {
     :hold(new) => send_hold(branches[Int(new.library)], id_of(new.record), new.code.name)
     :end_hold(ended) => {
       branches[Int(ended.library)].desk.delete("/titles/{id_of(ended.record)}/holds/{ended.code}")
     }
     :merge(survivor, duplicate) => send_merge(id_of(survivor), id_of(duplicate))
+    :add_v5(owner, records) =>
+      admin().post("/volumes", volume_body("v5", Int(owner) + 1, records.map(id_of)))
+    :move(book, tray) =>
+      admin().put("/volumes/{book}/tray", json.object().put("tray", tray.name).finish())
     :relink(book, wrong, right) => send_relink(book.name, id_of(wrong), id_of(right))
-    :bind(book, first, second) => send_contents(book.name, [id_of(first), id_of(second)])
+    :bind(book, records) => send_contents(book.name, records.map(id_of))
     :withdraw(book, library) => send_withdrawal(branches[Int(library)], book.name)
   }
 
-  reply.status()
+  outcome_of(step, reply)
 }
 
-fn expect_views_to_match(model: Model) {
-  for record in Record.all {
-    view = admin().get("/titles/{id_of(record)}")
-    (copies, line) = (model.copies(record), model.line(record))
-    expect view.int_at("id") == id_of(model.work_of[Int(record)])
-    expect column(view, "copies", "barcode") == copies.map(volume => "{volume.book}")
-    expect column(view, "copies", "owner") == copies.map(volume => "{volume.owner}")
-    expect column(view, "line", "library_id") == line.map(((library, _)) => "{Int(library) + 1}")
-    expect column(view, "line", "reader") == line.map(((_, code)) => "{code}")
+fn outcome_of(step: Step, reply: Reply) -> Outcome {
+  match (step, reply.status()) {
+    (:hold(_), 201) => :placed(reply.int_at("place"))
+    (:merge(_, _), 200) => :merged(reply.int_at("id"), reply.int_at("dropped_hold_ids.size"))
+    (:relink(_, _, _) | :bind(_, _), 200) => :relinked(ids_at(reply, "left_without_copies"))
+    (_, 404) => :not_found
+    (_, 403 | 409) => :refused(reply.status(), reply.text_at("code"))
+    (_, status) => :done(status)
   }
 }
 
+fn ids_at(reply: Reply, field: Str) -> List<Int> { json.decode<List<Int>>(reply.json_at(field)) }
+
+fn expect_views_to_match(model: Model, branches: [Branch]) {
+  for record in Record.all { expect_title_to_match(model, record) }
+  for volume in model.volumes {
+    expect_volume_to_match(model, volume)
+    expect_check_to_match(model, branches, volume, volume.owner)
+  }
+}
+
+fn expect_title_to_match(model: Model, record: Record) {
+  view = admin().get("/titles/{id_of(record)}")
+  records = Record.all.filter(other => model.work(other) == model.work(record))
+  expect view.int_at("id") == id_of(model.work(record))
+  expect view.text_at("name") == model.work(record).name
+  expect column(view, "records", "name") == records.map(other => "{other}")
+
+  copies = model.copies(record)
+  expect column(view, "copies", "barcode") == copies.map(volume => "{volume.book}")
+  expect column(view, "copies", "owner") == copies.map(volume => "{volume.owner}")
+  expect column(view, "copies", "owner_id") == copies.map(volume => "{Int(volume.owner) + 1}")
+  expect column(view, "copies", "tray") == copies.map(volume => volume.tray)
+  expect column(view, "copies", "is_bound_with_others")
+    == copies.map(volume => "{model.works_in(volume).size > 1}")
+
+  line = model.line(record)
+  expect column(view, "line", "library_id") == line.map(((library, _)) => "{Int(library) + 1}")
+  expect column(view, "line", "reader") == line.map(((_, code)) => "{code}")
+}
+
+fn expect_volume_to_match(model: Model, volume: Volume) {
+  view = admin().get("/volumes/{volume.book}")
+  expect view.int_at("owner_id") == Int(volume.owner) + 1
+  expect view.text_at("tray") == volume.tray
+  expect view.body.contains("withdrawn_at") == not volume.is_shelved
+  expect column(view, "titles", "id") == model.works_in(volume).map(work => "{id_of(work)}")
+}
+
+data Verdict is json.Json { is_allowed: Bool, reason: Text?, last_copy_of: List<Int> }
+
+// `asker` is none for the depot's staff.
+fn expect_check_to_match(model: Model, branches: [Branch], volume: Volume, asker: Library?) {
+  client = if asker is some(library) { branches[Int(library)].desk } else { admin() }
+  reason = model.why_it_stays(volume, asker else volume.owner)
+  last_copy_of = model.last_copy_of(volume).map(id_of)
+  expect json.decode<Verdict>(client.get("/volumes/{volume.book}/withdrawal").body)
+    == Verdict { is_allowed: reason is none, reason, last_copy_of }
+}
+
+// ## Tests
+
 type Requests = List<Request> where it.size <= 8
-type Steps = List<Step> where it.size <= 12
+type Steps = List<Step> where it.size <= 16
 
 // Holds come first, so that a merge usually has lines to combine.
 test "the server agrees with a plain model" (waiting: Requests, steps: Steps) {
-  set_time_limit(5m)
+  set_time_limit(10m)
   with_server(() => {
     var model = Model {}
-    branches = Library.all.map(library => new_library(library.name))
-    for record in Record.all { _ = new_title(branches[0], record.name) }
-    for volume in model.volumes {
-      new_volume(volume.book.name, branches[Int(volume.owner)], volume.records.map(id_of))
-    }
-
-    for request in waiting {
-      expect send(:hold(request), branches) == model.apply(:hold(request))
-    }
-
+    branches = set_up(edit model, waiting)
     for step in steps {
       expect send(step, branches) == model.apply(step)
-      expect_views_to_match(model)
+      expect_views_to_match(model, branches)
     }
+
+    // Last, each library tries to take every volume, once it and the staff have asked.
+    for book in model.volumes.map(volume => volume.book) {
+      for library in Library.all {
+        expect_check_to_match(model, branches, model.volumes[Int(book)], none)
+        expect_check_to_match(model, branches, model.volumes[Int(book)], library)
+        expect send(:withdraw(book, library), branches) == model.apply(:withdraw(book, library))
+      }
+    }
+
+    expect_views_to_match(model, branches)
   })
 }
