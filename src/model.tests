@@ -1,6 +1,7 @@
 // The server against a plain model of the spec, which shares no code with it. The model moves no
 // hold or copy in a merge. It notes that two records are one work, and works out the rest later.
 import json
+import tasks
 import server/scenarios { Reply }
 import ./helpers {
   Branch, admin, column, new_library, new_title, new_volume, send_contents, send_hold, send_merge,
@@ -290,6 +291,44 @@ test "the server agrees with a plain model" (waiting: Requests, steps: Steps) {
         expect_check_to_match(model, branches, model.volumes[Int(book)], library)
         expect send(:withdraw(book, library), branches) == model.apply(:withdraw(book, library))
       }
+    }
+
+    expect_views_to_match(model, branches)
+  })
+}
+
+fn from_north(code: Code, record: Record) -> Request { Request { record, library: :north, code } }
+
+// Steps that touch the same rows. In each pair, either the replies show which step came first, or
+// both orders end the same way.
+const races: List<(Step, Step)> = [
+  (:merge(:a, :b), :end_hold(from_north(:ann, :b))),
+  (:merge(:a, :b), :hold(from_north(:bo, :b))),
+  (:merge(:a, :b), :merge(:b, :c)),
+  (:merge(:b, :c), :withdraw(:v3, :north)),
+  (:merge(:a, :b), :relink(:v4, :d, :b)),
+  (:withdraw(:v1, :north), :move(:v1, :upper)),
+  (:withdraw(:v1, :north), :bind(:v1, [:a, :c, :d])),
+  (:withdraw(:v1, :north), :withdraw(:v1, :north)),
+]
+
+test "two steps at once act as the model does, in one order or the other" {
+  set_time_limit(10m)
+  (one, other) = races[each(0..races.size)]
+  with_server(() => {
+    var model = Model {}
+    waiting = [from_north(:ann, :b), from_north(:bo, :c), from_north(:bo, :a), from_north(:ann, :a)]
+    branches = set_up(edit model, waiting)
+    (of_one, of_other) = simulate(only: [], () => {
+      tasks.all(() => send(one, branches), () => send(other, branches))
+    })
+
+    var in_order = copy model
+    if in_order.apply(one) == of_one and in_order.apply(other) == of_other {
+      model = in_order
+    } else {
+      expect model.apply(other) == of_other
+      expect model.apply(one) == of_one
     }
 
     expect_views_to_match(model, branches)
