@@ -1,4 +1,4 @@
-import server/scenarios
+import server/scenarios { start }
 import ./helpers { new_cataloger, new_library, admin, refusal, with_server, with_token }
 
 with scenarios
@@ -39,5 +39,17 @@ test "a librarian has a library, and nobody else does" {
     expect admin().post("/accounts", `{"name":"A","role":"admin","library_id":1}`).status() == 400
     expect refusal(admin().post("/accounts", `{"name":"A","role":"librarian","library_id":2}`))
       == "422 unknown_library"
+  })
+}
+
+test "ADMIN_TOKEN is only revoked by changing that setting" {
+  with_server(() => {
+    expect admin().post("/accounts/1/token", "").status() == 201
+    expect admin().delete("/accounts/1/token").status() == 204
+    expect admin().get("/accounts").status() == 200
+
+    start(["ADMIN_TOKEN=another-token-for-the-admin"])
+    expect admin().get("/accounts").status() == 401
+    expect with_token("new", "another-token-for-the-admin").get("/accounts").status() == 200
   })
 }

@@ -22,6 +22,20 @@ test "a merge interleaves the lines, and a reader in both keeps the earlier plac
   })
 }
 
+test "readers whose codes differ only in case both keep their places" {
+  with_server(() => {
+    north = new_library("North")
+    (a, b) = (new_title(north, "A"), new_title(north, "B"))
+    new_holds(north, b, ["ann"])
+    new_holds(north, a, ["Ann"])
+    _ = send_merge(a, b)
+    expect readers_of(a) == ["ann", "Ann"]
+
+    expect north.desk.delete("/titles/{a}/holds/ann").status() == 204
+    expect readers_of(a) == ["Ann"]
+  })
+}
+
 test "a merge gathers the copies and the records, and each volume keeps its owner" {
   with_server(() => {
     (north, south) = (new_library("North"), new_library("South"))
