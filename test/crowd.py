@@ -82,6 +82,21 @@ def a_crowd_joins_two_lines_that_are_then_merged(library, desk):
     assert [(hold["reader"], hold["id"]) for hold in line] == list(earliest.items())
 
 
+def two_long_lines_are_merged_whole(library, desk):
+    titles = [add_title(library, "bestseller"), add_title(library, "bestseller-too")]
+    readers = [f"reader-{n}" for n in range(1100)]
+
+    def join_lines(first):
+        """Sends the readers to the two lines by turns, and returns their holds' ids."""
+        paths = [f"/titles/{titles[(first + n) % 2]}/holds" for n in range(len(readers))]
+        return [call(desk, "POST", path, {"reader": reader})["id"] for path, reader in zip(paths, readers)]
+
+    earlier, later = join_lines(0), join_lines(1)
+    merged = call(ADMIN, "POST", f"/titles/{titles[0]}/merge", {"duplicate_id": titles[1]})
+    assert sorted(merged["dropped_hold_ids"]) == later
+    assert [hold["id"] for hold in call(desk, "GET", f"/titles/{titles[0]}")["line"]] == earlier
+
+
 def the_largest_bound_volume(library, desk):
     heading = "\U0001d504" * 2000
     titles = together(lambda n: add_title(library, f"pamphlet-{n}", heading), range(1000))
@@ -131,6 +146,7 @@ def main():
             for check in [
                 every_owner_withdraws_at_once,
                 a_crowd_joins_two_lines_that_are_then_merged,
+                two_long_lines_are_merged_whole,
                 the_largest_bound_volume,
             ]:
                 started = time.monotonic()
