@@ -10,6 +10,8 @@
 - **May one library see another's readers?** The spec has a title's view show the combined line, so
   every account sees each reader's library and code. Libraries should send codes that reveal nothing.
 - **Do waiting readers stop a withdrawal?** No. The only limits are ownership and the last copy.
+- **What if a volume is withdrawn by mistake?** It's added again under a new barcode. The database
+  refuses to undo a withdrawal, even by hand.
 
 ## Rules that must always hold
 1. Readers stand in line in the order that they asked, however many merges follow.
@@ -19,19 +21,19 @@
 4. A volume's owner never changes, by a merge or in any other way.
 5. Only its owner withdraws a volume, and only a reader's own library ends their hold.
 6. No copy or hold is left behind on a title that has been merged away.
+7. A withdrawn volume is never put back, and its barcode isn't used again.
 
 ## Other rules
 - A merge can't be undone. The survivor keeps its name and author, and lists both sets of records.
 - A merged title's id goes on working in every route, and stands for the survivor.
-- A volume that was linked to both merged titles is one copy.
+- A volume that was linked to both merged titles is one copy, listed where the survivor was bound.
 - Request order is the order in which the depot took the holds. A hold can't be backdated.
 - A reader may wait for a title that has no copy. One who leaves a line and returns goes to its end.
 - Holds belong to a title, so a relink moves none.
 - Librarians can't add or relink volumes, since a made-up copy would let them withdraw the last one.
 - A withdrawal check is answered for the librarian's own library, or for the owner if the depot's
   staff ask. It reserves nothing, and the withdrawal itself checks again.
-- A withdrawn volume can still be looked up, but isn't a copy. It can't be relinked, moved or put
-  back, and its barcode isn't used again.
+- A withdrawn volume can still be looked up, but isn't a copy. It can't be relinked or moved.
 - A library uses each record number once.
 - Barcodes, trays, record numbers and readers' codes have 1 to 64 ASCII characters with no spaces,
   and their case counts. In a barcode or a reader's code, a dot has to follow a letter or a digit.
