@@ -117,3 +117,16 @@ test "a hold and a copy that arrive during a merge end up on the survivor" {
     expect readers_of(a) == ["ann"] and copies_of(a) == ["v1"]
   })
 }
+
+test "two duplicates that are bound together can be merged into one title at once" {
+  with_server(() => {
+    north = new_library("North")
+    a = new_title(north, "A")
+    duplicates = [new_title(north, "B"), new_title(north, "C")]
+    new_volume("v1", north, duplicates)
+    statuses =
+      simulate(only: [], () => tasks.map_index(2, i => send_merge(a, duplicates[i]).status()))
+    expect statuses == [200, 200]
+    expect works_in("v1") == ["A"]
+  })
+}
