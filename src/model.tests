@@ -299,8 +299,8 @@ test "the server agrees with a plain model" (waiting: Requests, steps: Steps) {
 
 fn from_north(code: Code, record: Record) -> Request { Request { record, library: :north, code } }
 
-// Steps that touch the same rows. In each pair, either the replies show which step came first, or
-// both orders end the same way.
+// Steps that touch the same rows. In each pair, either the replies or the surviving titles show
+// which step came first, or both orders end the same way.
 const races: List<(Step, Step)> = [
   (:merge(:a, :b), :end_hold(from_north(:ann, :b))),
   (:merge(:a, :b), :hold(from_north(:bo, :b))),
@@ -315,16 +315,51 @@ const races: List<(Step, Step)> = [
 test "two steps at once act as the model does, in one order or the other" {
   set_time_limit(10m)
   (one, other) = races[each(0..races.size)]
+  expect_race_to_match(one, other)
+}
+
+// Every step that could add the same link or hold as a merge of b into d: each other merge, and
+// each way to put a volume or a reader on both titles.
+fn rivals_of_a_merge() -> List<Step> {
+  var steps: List<Step> = [
+    :hold(from_north(:ann, :d)),
+    :add_v5(:north, [:b, :d]),
+    :relink(:v2, :a, :d),
+    :bind(:v2, [:b, :d]),
+  ]
+  for survivor in Record.all {
+    for duplicate in Record.all {
+      if survivor != duplicate { steps.push(:merge(survivor, duplicate)) }
+    }
+  }
+
+  steps
+}
+
+test "a merge and any rival act as the model does, in one order or the other" {
+  set_time_limit(10m)
+  rivals = rivals_of_a_merge()
+
+  // With no copy of d, the merge reads little, and so Postgres is least likely to see a conflict.
+  expect_race_to_match(:merge(:d, :b), rivals[each(0..rivals.size)], first: :bind(:v4, [:a]))
+}
+
+fn expect_race_to_match(one: Step, other: Step, first: Step? = none) {
   with_server(() => {
     var model = Model {}
     waiting = [from_north(:ann, :b), from_north(:bo, :c), from_north(:bo, :a), from_north(:ann, :a)]
     branches = set_up(edit model, waiting)
+    if first is some(step) { expect send(step, branches) == model.apply(step) }
+
     (of_one, of_other) = simulate(only: [], () => {
       tasks.all(() => send(one, branches), () => send(other, branches))
     })
 
+    survivors = Record.all.map(record => admin().get("/titles/{id_of(record)}").int_at("id"))
     var in_order = copy model
-    if in_order.apply(one) == of_one and in_order.apply(other) == of_other {
+    if in_order.apply(one) == of_one
+        and in_order.apply(other) == of_other
+        and in_order.work_of.map(id_of) == survivors {
       model = in_order
     } else {
       expect model.apply(other) == of_other
