@@ -36,15 +36,22 @@ fn merge(cataloger: Cataloger, edit tx: Tx, id: TitleId, request: Merge) -> Merg
     fail error.conflict("Those are one title already.", code: "same_title")
   }
 
+  move_records(edit tx, cataloger, duplicate, survivor)
   move_copies(edit tx, cataloger, duplicate, survivor)
   dropped_hold_ids = move_line(edit tx, cataloger, duplicate, survivor)
-
-  // Records from earlier merges move too, so that any id is one step from its title.
-  tx.must_change("""
-    update {access.titles_to_merge(cataloger)} set merged_into = {survivor}
-    where id = {duplicate} or merged_into = {duplicate}
-    """)
   Merged { id: survivor, dropped_hold_ids }
+}
+
+// Records from earlier merges move too, so that any id is one step from its title.
+//
+// The survivor's row is written though it stays as it is, and this comes first, so that merges with
+// a title in common take turns. Otherwise two could give one volume the same link, which Postgres
+// reports as a duplicate key, and not as a conflict to be run again.
+fn move_records(edit tx: Tx, cataloger: Cataloger, duplicate: TitleId, survivor: TitleId) {
+  tx.must_change("""
+    update {access.titles_to_merge(cataloger)} set merged_into = nullif({survivor}, id)
+    where id in ({survivor}, {duplicate}) or merged_into = {duplicate}
+    """)
 }
 
 fn move_copies(edit tx: Tx, cataloger: Cataloger, duplicate: TitleId, survivor: TitleId) {
