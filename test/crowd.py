@@ -1,5 +1,6 @@
 #!/usr/bin/env python3
 """Runs two copies of the built server on one database, with crowds of callers and large requests."""
+import contextlib
 import http.client
 import json
 import os
@@ -132,7 +133,8 @@ def wait_until_up(port):
     raise SystemExit(f"no server came up on port {port}")
 
 
-def main():
+@contextlib.contextmanager
+def running_servers():
     servers = []
     with open("server.log", "w") as log:
         try:
@@ -141,21 +143,26 @@ def main():
                 servers.append(subprocess.Popen([os.environ["PROGRAM"]], env=settings, stderr=log))
             for port in PORTS:
                 wait_until_up(port)
-
-            library, desk = add_library("North")
-            for check in [
-                every_owner_withdraws_at_once,
-                a_crowd_joins_two_lines_that_are_then_merged,
-                two_long_lines_are_merged_whole,
-                the_largest_bound_volume,
-            ]:
-                started = time.monotonic()
-                check(library, desk)
-                print(f"{check.__name__}: {time.monotonic() - started:.1f} s")
+            yield
         finally:
             for server in servers:
                 server.terminate()
                 server.wait()
 
 
-main()
+def run(checks):
+    with running_servers():
+        library, desk = add_library("North")
+        for check in checks:
+            started = time.monotonic()
+            check(library, desk)
+            print(f"{check.__name__}: {time.monotonic() - started:.1f} s")
+
+
+if __name__ == "__main__":
+    run([
+        every_owner_withdraws_at_once,
+        a_crowd_joins_two_lines_that_are_then_merged,
+        two_long_lines_are_merged_whole,
+        the_largest_bound_volume,
+    ])
