@@ -5,7 +5,7 @@ import subprocess
 import time
 from concurrent.futures import ThreadPoolExecutor
 
-from crowd import ADMIN, add_title, call, run
+from crowd import ADMIN, add_title, add_volume, call, run
 
 READERS = 66_000
 COPIES = 60_000
@@ -54,4 +54,24 @@ def readers_keep_joining_the_line(library, desk):
     assert len(view["copies"]) == COPIES
 
 
-run([readers_keep_joining_the_line])
+def every_kind_of_write_goes_on_elsewhere(library, desk):
+    survivor, duplicate = add_large_titles(library, "quiet")
+
+    def write_each_kind(n):
+        one, other = add_title(library, f"new-{n}"), add_title(library, f"new-{n}-too")
+        add_volume(f"kept-{n}", library, [one])
+        add_volume(f"gone-{n}", library, [one])
+        call(ADMIN, "PUT", f"/volumes/kept-{n}/tray", {"tray": "T2"})
+        call(ADMIN, "PUT", f"/volumes/kept-{n}/titles", {"title_ids": [one, other]})
+        call(ADMIN, "POST", f"/volumes/gone-{n}/relink", {"from_title_id": one, "to_title_id": other})
+        call(desk, "POST", f"/volumes/gone-{n}/withdrawal")
+        call(desk, "POST", f"/titles/{other}/holds", {"reader": "ann"})
+        call(ADMIN, "POST", f"/titles/{one}/merge", {"duplicate_id": other})
+        call(desk, "DELETE", f"/titles/{one}/holds/ann")
+
+    merge_beside(write_each_kind, survivor, duplicate)
+    view = call(desk, "GET", f"/titles/{survivor}")
+    assert (len(view["line"]), len(view["copies"])) == (READERS, COPIES)
+
+
+run([every_kind_of_write_goes_on_elsewhere, readers_keep_joining_the_line])
