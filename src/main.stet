@@ -62,6 +62,10 @@ fn main() {
   // Transactions behave as if they ran one at a time, across all copies of the server. So what a
   // handler has checked is still true when it commits.
   var opened = db.open_from_settings(db.all_serializable())
+
+  // A large merge conflicts with almost any write, so it only commits if the others wait for it.
+  // They wait for at most half of a request's 30 s, so a longer pause wouldn't help.
+  opened.max_write_pause = 15s
   opened.migrate<database.Migrations>()
 
   // Up to four cores serve requests. They share what's created above, and the database's

@@ -10,7 +10,12 @@ import ./holds
 import ./lines { Hold }
 import ./titles
 
-pub fn add_routes(edit router: http.Router<Text>) { router.change("POST /titles/:id/merge", merge) }
+pub fn add_routes(edit router: http.Router<Text>) {
+  // A large merge may lose a few tries to other writes, before they're made to wait for it.
+  router.with(http.Options { time_limit: 2m }, group => {
+    group.change("POST /titles/:id/merge", merge)
+  })
+}
 
 data Merge is Json { duplicate_id: TitleId }
 
