@@ -1,4 +1,5 @@
-import server/scenarios { start }
+import tasks
+import server/scenarios { start, wait }
 import ./helpers { new_cataloger, new_library, admin, refusal, with_server, with_token }
 
 with scenarios
@@ -29,6 +30,22 @@ test "a token works until it's replaced or revoked" {
     expect admin().delete("/accounts/2/token").status() == 204
     expect second.get("/libraries").status() == 401
     expect admin().post("/accounts/3/token", "").status() == 404
+  })
+}
+
+test "a revoked admin gets no new token by a request that they had already begun" {
+  with_server(() => {
+    _ = admin().post("/accounts", `{"name":"Eve","role":"admin"}`)
+    eve = with_token("eve", admin().post("/accounts/2/token", "").text_at("token"))
+    (reply, _) = tasks.all(
+      () => eve.with_slow_body(400ms).post("/accounts/2/token", `{    }`),
+      () => {
+        wait(100ms)
+        expect admin().delete("/accounts/2/token").status() == 204
+      },
+    )
+
+    expect reply.status() == 401
   })
 }
 
