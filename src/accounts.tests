@@ -1,5 +1,5 @@
 import tasks
-import server/scenarios { start, wait }
+import server/scenarios { fill_in_path, served_routes, start, wait }
 import ./helpers { new_cataloger, new_library, admin, refusal, with_server, with_token }
 
 with scenarios
@@ -33,19 +33,52 @@ test "a token works until it's replaced or revoked" {
   })
 }
 
+// Gives the account a token, and calls `end_token` while a request with it is sending its body.
+fn status_if_cut_off(account_id: Int, method: Str, path: Str, end_token: concurrent fn()) -> Int {
+  token = admin().post("/accounts/{account_id}/token", "").text_at("token")
+  client = with_token("leaver", token).with_slow_body(400ms)
+  (reply, _) = tasks.all(
+    () => client.call(method, path, `{    }`),
+    () => {
+      wait(100ms)
+      end_token()
+    },
+  )
+
+  reply.status()
+}
+
 test "a revoked admin gets no new token by a request that they had already begun" {
   with_server(() => {
     _ = admin().post("/accounts", `{"name":"Eve","role":"admin"}`)
-    eve = with_token("eve", admin().post("/accounts/2/token", "").text_at("token"))
-    (reply, _) = tasks.all(
-      () => eve.with_slow_body(400ms).post("/accounts/2/token", `{    }`),
-      () => {
-        wait(100ms)
-        expect admin().delete("/accounts/2/token").status() == 204
-      },
-    )
+    status = status_if_cut_off(2, "POST", "/accounts/2/token", () => {
+      expect admin().delete("/accounts/2/token").status() == 204
+    })
 
-    expect reply.status() == 401
+    expect status == 401
+  })
+}
+
+// This tries every route that writes, including any that are added later.
+test "no write goes ahead on a token that was revoked or replaced after its request began" {
+  set_time_limit(2m)
+  ending = each("DELETE", "POST")
+  with_server(() => {
+    _ = new_library("North")
+    _ = admin().post("/accounts", `{"name":"Eve","role":"admin"}`)
+    writes = served_routes().filter(((method, _)) => method != "GET")
+    expect not writes.is_empty()
+
+    for (method, pattern) in writes {
+      statuses = [2, 3].map(id => {
+        status_if_cut_off(id, method, fill_in_path(pattern, ["9"])[0], () => {
+          expect admin().call(ending, "/accounts/{id}/token", "").status() < 300
+        })
+      })
+
+      // A route is for the librarian, the admin or both. The other is refused before the body.
+      expect statuses.has(401) and statuses.all(status => status is 401 | 403)
+    }
   })
 }
 
