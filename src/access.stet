@@ -8,7 +8,6 @@ import sql { Row }
 import server/auth
 import server/db { Tx }
 import server/http { SignedIn, Staff }
-import server/row
 import server/row_ids { Id }
 import server/tables
 import server/verbs
@@ -20,61 +19,88 @@ pub type Role = librarian | cataloger | admin
 pub Role is Json
 pub Role is Row
 
-pub type Admin = Staff<Text>
+// What a request signed in with. ADMIN_TOKEN is a setting, so it has no stored hash.
+pub type Login { account_id: Int, token_hash: [u8; 32]? }
+
+pub check Admin { staff: Staff<Login> }
+
+pub Admin is verbs.Caller<Login> {
+  checks = ["admin"]
+  fn admit(take by: Staff<Login>, _given: (), edit tx: Tx) -> Admin {
+    _ = current_account(edit tx, http.caller_of_staff(by))
+    Admin { staff: by }
+  }
+}
 
 // An admin may do all that a cataloger may.
 pub check Cataloger {}
 
-pub Cataloger is verbs.Caller<Text> {
+pub Cataloger is verbs.Caller<Login> {
   checks = ["cataloger"]
   role = Int(Role.cataloger)
-  fn admit(take _by: SignedIn<Text>, _given: (), edit _tx: Tx) -> Cataloger { Cataloger {} }
+  fn admit(take by: SignedIn<Login>, _given: (), edit tx: Tx) -> Cataloger {
+    _ = current_account(edit tx, by)
+    Cataloger {}
+  }
 }
 
 // Anyone with an account. The depot's own staff, who are catalogers and admins, have no library.
 pub check Member { pub readonly library_id: LibraryId? }
 
-pub Member is verbs.Caller<Text> {
+pub Member is verbs.Caller<Login> {
   checks = ["member"]
-  fn admit(take by: SignedIn<Text>, _given: (), edit tx: Tx) -> Member {
-    Member { library_id: library_of(edit tx, by) }
+  fn admit(take by: SignedIn<Login>, _given: (), edit tx: Tx) -> Member {
+    Member { library_id: current_account(edit tx, by).library_id }
   }
 }
 
 // Someone who acts for one library.
 pub check Librarian { pub readonly library_id: LibraryId }
 
-pub Librarian is verbs.Caller<Text> {
+pub Librarian is verbs.Caller<Login> {
   checks = ["librarian"]
-  fn admit(take by: SignedIn<Text>, _given: (), edit tx: Tx) -> Librarian {
-    Librarian { library_id: library_of(edit tx, by) else fail error.forbidden() }
+  fn admit(take by: SignedIn<Login>, _given: (), edit tx: Tx) -> Librarian {
+    Librarian { library_id: current_account(edit tx, by).library_id else fail error.forbidden() }
   }
 }
 
-fn library_of(edit tx: Tx, caller: SignedIn<Text>) -> LibraryId? {
-  row.required(tx.one<Account>("select * from {Accounts.readable(caller.owner())}")).library_id
+// A token can be revoked while its request is still arriving. So it's looked up again in the
+// request's own transaction, which puts each write either before the revocation or after it.
+fn current_account(edit tx: Tx, caller: SignedIn<Login>) -> Account {
+  var account = Accounts.readable(caller.owner())
+  if caller.id.token_hash is some(hash) { account = account.where("token_hash = {hash}") }
+  tx.one<Account>("select * from {account}") else fail error.new(401, "That token was revoked.")
 }
 
 // A migration adds this account.
-const admin_id: Str = "1"
+const admin_id = 1
 
 data Account is Row { id: Int, role: Role, library_id: LibraryId? }
 
 // The first admin's token is a setting. Every other is stored, as its hash.
-pub fn sign_in(request: http.SignInRequest, admin_token: keys.Key) -> auth.SignIn<Text> {
+pub fn sign_in(request: http.SignInRequest, admin_token: keys.Key) -> auth.SignIn<Login> {
   proof = auth.verify_key("ADMIN_TOKEN", request.bearer(), admin_token) catch e {
     return auth.key_unavailable(e)
   }
 
   if proof is not none {
-    return auth.by_proof_lookup(proof, _ => :found(copy admin_id, Int(Role.admin)))
+    return auth.by_proof_lookup_with_id<Login>(
+      proof,
+      _ => :found(Login { account_id: admin_id, token_hash: none }, Int(Role.admin)),
+      account_name,
+    )
   }
 
-  auth.by_hash(request.bearer(), hash => {
-    account = Accounts.whole().find_by_token<Account>("token_hash", hash) else return :unknown
-    :found("{account.id}", Int(account.role))
-  })
+  auth.by_hash_with_id(request.bearer(), find_token, account_name)
 }
+
+fn find_token(take hash: [u8; 32]) -> auth.LookupResult<Login> {
+  account = Accounts.whole().find_by_token<Account>("token_hash", hash) else return :unknown
+  :found(Login { account_id: account.id, token_hash: hash }, Int(account.role))
+}
+
+// What the server library knows the account by.
+fn account_name(login: Login) -> Text { "{login.account_id}" }
 
 // ## Accounts
 
@@ -86,7 +112,7 @@ Accounts is tables.OfMember {
 }
 
 pub fn accounts(admin: Admin) -> sql.Writable<Accounts, sql.Everyone> {
-  Accounts.whole().for_staff(admin)
+  Accounts.whole().for_staff(admin.staff)
 }
 
 // ## Libraries

@@ -5,12 +5,12 @@ import server/db { Tx }
 import server/http { Created, WithSlashes }
 import server/row
 import server/verbs { Verbs }
-import ./access { HoldId, Librarian, LibraryId, TitleId }
+import ./access { HoldId, Librarian, LibraryId, Login, TitleId }
 import ./fields { PathCode }
 import ./lines { Hold }
 import ./titles
 
-pub fn add_routes(edit router: http.Router<Text>) {
+pub fn add_routes(edit router: http.Router<Login>) {
   router.change("POST /titles/:id/holds", place_hold)
   router.change("DELETE /titles/:id/holds/:reader*", end_hold)
 }

@@ -5,10 +5,10 @@ import sql { Row }
 import server/db { Page, Tx }
 import server/http { Created, SignedIn }
 import server/verbs { Verbs }
-import ./access { Admin, LibraryId }
+import ./access { Admin, LibraryId, Login }
 import ./fields { Name, Paging }
 
-pub fn add_routes(edit router: http.Router<Text>) {
+pub fn add_routes(edit router: http.Router<Login>) {
   router.change("POST /libraries", add_library)
   router.read("GET /libraries", list_libraries)
 }
@@ -24,7 +24,7 @@ fn add_library(admin: Admin, edit tx: Tx, new: NewLibrary) -> Created<Library> {
   Created(added else fail error.conflict("A library has that name already.", code: "name_taken"))
 }
 
-fn list_libraries(_: SignedIn<Text>, paging: Paging) -> Page<Library> {
+fn list_libraries(_: SignedIn<Login>, paging: Paging) -> Page<Library> {
   db.page<Library>(access.libraries(), "id", paging.page())
 }
 

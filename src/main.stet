@@ -9,7 +9,7 @@ import system
 import server/config
 import server/db { Db }
 import server/http
-import ./access { Role }
+import ./access { Login, Role }
 import ./database
 import ./libraries
 import ./withdrawals
@@ -31,7 +31,7 @@ claim never uses merges.move_line except [merges.merge]
 claim never uses access.own_volumes except [withdrawals.mark_withdrawn]
 claim never uses withdrawals.mark_withdrawn except [withdrawals.withdraw]
 
-fn add_routes(edit router: http.Router<Text>) {
+fn add_routes(edit router: http.Router<Login>) {
   libraries.add_routes(edit router)
   accounts.add_routes(edit router)
   titles.add_routes(edit router)

@@ -5,12 +5,12 @@ import json { Json }
 import server/db { Tx }
 import server/http
 import server/verbs { Verbs }
-import ./access { Cataloger, HoldId, TitleId }
+import ./access { Cataloger, HoldId, Login, TitleId }
 import ./holds
 import ./lines { Hold }
 import ./titles
 
-pub fn add_routes(edit router: http.Router<Text>) {
+pub fn add_routes(edit router: http.Router<Login>) {
   // A large merge may lose a few tries to other writes, before they're made to wait for it.
   router.with(http.Options { time_limit: 2m }, group => {
     group.change("POST /titles/:id/merge", merge)

@@ -4,11 +4,11 @@ import json { Json }
 import server/db { Tx }
 import server/http { WithSlashes }
 import server/verbs { Verbs }
-import ./access { Cataloger, TitleId }
+import ./access { Cataloger, Login, TitleId }
 import ./titles
 import ./volumes { Contents, Volume, VolumeView }
 
-pub fn add_routes(edit router: http.Router<Text>) {
+pub fn add_routes(edit router: http.Router<Login>) {
   router.change("POST /volumes/:barcode*/relink", relink)
   router.change("PUT /volumes/:barcode*/titles", set_contents)
 }

@@ -4,11 +4,11 @@ import sql { Row }
 import server/db { Tx }
 import server/http { SignedIn }
 import server/verbs { Verbs }
-import ./access { Barcode, LibraryId, TitleId }
+import ./access { Barcode, LibraryId, Login, TitleId }
 import ./holds { Place }
 import ./titles { Record }
 
-pub fn add_routes(edit router: http.Router<Text>) { router.query("GET /titles/:id", show_title) }
+pub fn add_routes(edit router: http.Router<Login>) { router.query("GET /titles/:id", show_title) }
 
 data ShelvedCopy is Json, Row {
   barcode: Barcode,
@@ -27,7 +27,7 @@ data TitleView is Json {
   line: List<Place>,
 }
 
-fn show_title(_: SignedIn<Text>, edit tx: Tx, id: TitleId) -> TitleView {
+fn show_title(_: SignedIn<Login>, edit tx: Tx, id: TitleId) -> TitleView {
   // The view has the whole line of the title that it names.
   claim if succeeds {
     last holds.line_of(title_id: result.id) returned line and holds.shows_line(result.line, line)

@@ -7,11 +7,11 @@ import unicode
 import server/db { Page, Tx }
 import server/http { Created, SignedIn }
 import server/verbs { Verbs }
-import ./access { LibraryId, Member, TitleId }
+import ./access { LibraryId, Login, Member, TitleId }
 import ./fields { Code, Heading, Paging }
 import ./libraries
 
-pub fn add_routes(edit router: http.Router<Text>) {
+pub fn add_routes(edit router: http.Router<Login>) {
   router.change("POST /titles", add_title)
   router.read("GET /titles", search_titles)
 }
@@ -49,7 +49,7 @@ type SearchWords = Text where it.char_count() <= 200
 data Search is http.Query { q: SearchWords = "" }
 
 // Lists the titles that have a record with every word of the search in its name, author or number.
-fn search_titles(_: SignedIn<Text>, search: Search, paging: Paging) -> Page<Record> {
+fn search_titles(_: SignedIn<Login>, search: Search, paging: Paging) -> Page<Record> {
   patterns = unicode.name_key(search.q).words().map(word => "%{db.escape_like(word)}%")
   matches = access.titles().where("""
     merged_into is null and (

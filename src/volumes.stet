@@ -5,12 +5,12 @@ import sql { Row }
 import server/db { Tx }
 import server/http { Created, SignedIn, WithSlashes }
 import server/verbs { Verbs }
-import ./access { Barcode, Cataloger, LibraryId, TitleId }
+import ./access { Barcode, Cataloger, LibraryId, Login, TitleId }
 import ./fields { Code, PathCode }
 import ./libraries
 import ./titles
 
-pub fn add_routes(edit router: http.Router<Text>) {
+pub fn add_routes(edit router: http.Router<Login>) {
   router.change("POST /volumes", add_volume)
   router.query("GET /volumes/:barcode*", show_volume)
   router.change("PUT /volumes/:barcode*/tray", move_to_tray)
@@ -59,7 +59,7 @@ pub fn view(edit tx: Tx, volume: Volume) -> VolumeView {
   }
 }
 
-fn show_volume(_: SignedIn<Text>, edit tx: Tx, barcode: WithSlashes) -> VolumeView {
+fn show_volume(_: SignedIn<Login>, edit tx: Tx, barcode: WithSlashes) -> VolumeView {
   volume = find(edit tx, barcode.text)
   view(edit tx, volume)
 }

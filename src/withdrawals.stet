@@ -5,11 +5,11 @@ import server/db { Tx }
 import server/http { WithSlashes }
 import server/row
 import server/verbs { Verbs }
-import ./access { Librarian, LibraryId, Member, TitleId }
+import ./access { Librarian, LibraryId, Login, Member, TitleId }
 import ./retention { Candidate, Refusal, Work, Works }
 import ./volumes { Volume, VolumeView }
 
-pub fn add_routes(edit router: http.Router<Text>) {
+pub fn add_routes(edit router: http.Router<Login>) {
   router.query("GET /volumes/:barcode*/withdrawal", check_withdrawal)
   router.change("POST /volumes/:barcode*/withdrawal", withdraw)
 }
