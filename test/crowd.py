@@ -7,6 +7,7 @@ import os
 import secrets
 import subprocess
 import time
+import urllib.parse
 from concurrent.futures import ThreadPoolExecutor
 
 ADMIN = secrets.token_hex(16)
@@ -120,6 +121,26 @@ def the_largest_bound_volume(library, desk):
     assert reply["left_without_copies"] == titles[:1]
 
 
+def slow_searches_hold_up_no_reader(library, desk):
+    # The ligature folds to three letters, and the search all but matches at each of them.
+    titles = together(lambda n: add_title(library, f"long-{n}", "\ufb03" * 2000), range(400))
+    path = "/titles?q=" + urllib.parse.quote("\ufb03" * 199 + "z")
+    _, other_desk = add_library("South")
+
+    searches = [http.client.HTTPConnection("127.0.0.1", port) for port in PORTS * 32]
+    for search in searches:
+        search.request("GET", path, headers={"Authorization": f"Bearer {desk}"})
+    time.sleep(1)
+
+    started = time.monotonic()
+    call(other_desk, "POST", f"/titles/{titles[0]}/holds", {"reader": "ann"})
+    assert len(call(other_desk, "GET", "/titles?q=long-399")["items"]) == 1
+    waited = time.monotonic() - started
+    assert waited < 10, waited
+    for search in searches:
+        search.close()
+
+
 def wait_until_up(port):
     for _ in range(300):
         try:
@@ -165,4 +186,5 @@ if __name__ == "__main__":
         a_crowd_joins_two_lines_that_are_then_merged,
         two_long_lines_are_merged_whole,
         the_largest_bound_volume,
+        slow_searches_hold_up_no_reader,
     ])
