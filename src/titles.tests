@@ -1,5 +1,7 @@
-import server/scenarios { TestClient }
-import ./helpers { new_cataloger, new_library, new_title, refusal, with_server }
+import tasks
+import server/scenarios { TestClient, wait }
+import server/test_db
+import ./helpers { admin, new_cataloger, new_library, new_title, refusal, with_server }
 
 with scenarios
 
@@ -54,5 +56,39 @@ test "a search finds the records that have all of its words, in any case" {
 
     next = desk.get("/titles?q=confessions&limit=1").text_at("next")
     expect ids_found(desk, "q=confessions&after={next}") == [3]
+  })
+}
+
+// Makes every statement on titles wait, since a scene's statements otherwise take no time.
+fn lock_titles(time: Duration) {
+  var database = test_db.of_scene()
+  database.idle_transaction_timeout = none
+  with db.Pool = db.new_pool(), db.Db = database {
+    db.transaction_no_retry(tx => {
+      statement: Sql = "lock table title"
+      tx.execute(db.unchecked(statement))
+      wait(time)
+    })
+  }
+}
+
+test "however slow searches are, and whoever sends them, they're answered and other work goes on" {
+  set_time_limit(2m)
+  library_count = each(1, 8)
+  with_server(() => {
+    desks = List.filled_by(library_count, n => new_library("L{n}").desk)
+    _ = tasks.all(
+      () => lock_titles(10s),
+      () => {
+        wait(1s)
+        statuses = tasks.map_index(48, n => desks[n % desks.size].get("/titles?q=emma").status())
+        expect statuses.all(status => status == 200)
+      },
+      () => {
+        wait(3s)
+        reply = admin().with_timeout(2s).post("/libraries", `{"name":"South"}`)
+        expect reply.end is :status(201)
+      },
+    )
   })
 }
