@@ -6,6 +6,7 @@ import sql { Row }
 import unicode
 import server/db { Page, Tx }
 import server/http { Created, SignedIn }
+import server/slots
 import server/verbs { Verbs }
 import ./access { LibraryId, Login, Member, TitleId }
 import ./fields { Code, Heading, Paging }
@@ -50,7 +51,8 @@ data Search is http.Query { q: SearchWords = "" }
 
 // Lists the titles that have a record with every word of the search in its name, author or number.
 fn search_titles(_: SignedIn<Login>, search: Search, paging: Paging) -> Page<Record> {
-  patterns = unicode.name_key(search.q).words().map(word => "%{db.escape_like(word)}%")
+  words = Set.of(unicode.name_key(search.q).words().map(word => db.escape_like(word)))
+  patterns = words.map(word => "%{word}%")
   matches = access.titles().where("""
     merged_into is null and (
       search_text like all({patterns}::text[])
@@ -58,7 +60,11 @@ fn search_titles(_: SignedIn<Login>, search: Search, paging: Paging) -> Page<Rec
         select 1 from {access.titles()} merged
         where merged.merged_into = title.id and merged.search_text like all({patterns}::text[])))
     """)
-  db.page<Record>(matches, "id", paging.page())
+
+  // A search may read every record, so only a few at once get one of the database's connections.
+  slots.run_when_free("searches", () => 4, 25s, max_per_tenant: 3, () => {
+    db.page<Record>(matches, "id", paging.page())
+  }) else fail error.new(429, "Too many searches are waiting.", code: "busy")
 }
 
 // Returns the title that a request's path stands for.

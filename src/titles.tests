@@ -92,3 +92,18 @@ test "however slow searches are, and whoever sends them, they're answered and ot
     )
   })
 }
+
+test "a search that gets no turn in 25 s is refused" {
+  with_server(() => {
+    desk = new_library("North").desk
+    (_, replies) = tasks.all(
+      () => lock_titles(28s),
+      () => {
+        wait(1s)
+        tasks.map_index(4, _ => desk.with_timeout(1m).get("/titles?q=emma"))
+      },
+    )
+
+    expect replies.filter(reply => reply.status() != 200).map(refusal) == ["429 busy"]
+  })
+}
