@@ -59,6 +59,16 @@ test "a search finds the records that have all of its words, in any case" {
   })
 }
 
+test "any kind of space separates a search's words" {
+  with_server(() => {
+    desk = new_library("North").desk
+    _ = desk.post("/titles", record(1, "b1", "吾輩は猫である", "夏目漱石"))
+    for space in [" ", "\t", "\u{a0}", "\u{2009}", "\u{3000}"] {
+      expect ids_found(desk, "q={"猫{space}漱石".percent_encode()}") == [1]
+    }
+  })
+}
+
 // Makes every statement on titles wait, since a scene's statements otherwise take no time.
 fn lock_titles(time: Duration) {
   var database = test_db.of_scene()
