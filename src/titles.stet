@@ -51,7 +51,7 @@ data Search is http.Query { q: SearchWords = "" }
 
 // Lists the titles that have a record with every word of the search in its name, author or number.
 fn search_titles(_: SignedIn<Login>, search: Search, paging: Paging) -> Page<Record> {
-  words = Set.of(unicode.name_key(search.q).words().map(word => db.escape_like(word)))
+  words = Set.of(unicode.words(unicode.name_key(search.q)).map(word => db.escape_like(word)))
   patterns = words.map(word => "%{word}%")
   matches = access.titles().where("""
     merged_into is null and (
