@@ -30,6 +30,12 @@ fn merge(cataloger: Cataloger, edit tx: Tx, id: TitleId, request: Merge) -> Merg
       and any titles.find(_, named) returned title { named == id and title.id == to }
   }
 
+  // The records and the copies go the same way as the line.
+  claim before move_line(_, _, from, to) {
+    move_records(duplicate: from, survivor: to) called
+      and move_copies(duplicate: from, survivor: to) called
+  }
+
   // No merge leaves that out, and its reply says what was dropped.
   claim if succeeds {
     last move_line(survivor: result.id) returned ids and ids == result.dropped_hold_ids

@@ -31,6 +31,11 @@ fn check_withdrawal(member: Member, edit tx: Tx, barcode: WithSlashes) -> Verdic
   claim if succeeds { is_answer(result.reason, barcode.text, member.library_id) }
   claim if succeeds { result.is_allowed == (result.reason is none) }
 
+  // It lists the works that the depot would lose with this volume.
+  claim if succeeds {
+    last load_candidate returned found and result.last_copy_of == found.last_copy_of()
+  }
+
   // A library is never told that it may take a volume which is listed as a last copy.
   claim if succeeds and result.is_allowed { result.last_copy_of.is_empty() }
 
@@ -62,6 +67,9 @@ fn withdraw(librarian: Librarian, edit tx: Tx, barcode: WithSlashes) -> VolumeVi
       mark_withdrawn(volume: checked) called
     }
   }
+
+  // A withdrawal only succeeds once the volume is marked, or it would still count as a copy.
+  claim if succeeds { mark_withdrawn returned _ }
 
   volume = volumes.find(edit tx, barcode.text)
   candidate = load_candidate(edit tx, volume)
