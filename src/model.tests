@@ -276,6 +276,22 @@ type Steps = List<Step> where it.size <= 16
 // Holds come first, so that a merge usually has lines to combine.
 test "the server agrees with a plain model" (waiting: Requests, steps: Steps) {
   set_time_limit(10m)
+  expect_steps_to_match(waiting, steps)
+}
+
+// A plain `stet test` generates too few inputs to reach these kinds of step.
+test "the server agrees with the model on volumes that are added and bound" {
+  steps: List<Step> = [
+    :add_v5(:south, [:c, :d, :c]),
+    :bind(:v1, [:d, :b, :a]),
+    :merge(:a, :d),
+    :bind(:v4, [:d, :a, :c]),
+    :add_v5(:north, [:a]),
+  ]
+  expect_steps_to_match([], steps)
+}
+
+fn expect_steps_to_match(waiting: [Request], steps: [Step]) {
   with_server(() => {
     var model = Model {}
     branches = set_up(edit model, waiting)
