@@ -94,6 +94,13 @@ pub fn readers_of(title_id: Int) -> List<Text> {
   column(admin().get("/titles/{title_id}"), "line", "reader")
 }
 
+data SeenPlace is json.Json { reader: Text? }
+
+// The code at each place in a title's view, or none where it's left out.
+pub fn readers_seen(view: Reply) -> List<Text?> {
+  json.decode<List<SeenPlace>>(view.json_at("line")).map(place => place.reader)
+}
+
 pub fn send_merge(survivor_id: Int, duplicate_id: Int) -> Reply {
   body = json.object().put("duplicate_id", duplicate_id)
   admin().post("/titles/{survivor_id}/merge", body.finish())

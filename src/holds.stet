@@ -5,7 +5,7 @@ import server/db { Tx }
 import server/http { Created, WithSlashes }
 import server/row
 import server/verbs { Verbs }
-import ./access { HoldId, Librarian, LibraryId, Login, TitleId }
+import ./access { HoldId, Librarian, LibraryId, Login, Member, TitleId }
 import ./fields { PathCode }
 import ./lines { Hold }
 import ./titles
@@ -20,12 +20,14 @@ pub data Place is Json {
   place: Int,
   id: HoldId,
   library_id: LibraryId,
-  reader: Text,
+  reader: Text?,  // Left out for a librarian of another library.
   requested_at: Moment,
 }
 
-fn placed(hold: Hold, place: Int) -> Place {
-  Hold { id, library_id, reader, requested_at } = hold
+// `viewer` is the caller's library, or none for the depot's staff.
+fn placed(hold: Hold, place: Int, viewer: LibraryId?) -> Place {
+  Hold { id, library_id, requested_at, .. } = hold
+  reader: Text? = if viewer is none or viewer == some(library_id) { hold.reader } else { none }
   Place { place, id, library_id, reader, requested_at }
 }
 
@@ -41,20 +43,25 @@ pub fn line_of(edit tx: Tx, title_id: TitleId) -> List<Hold> {
   line
 }
 
-pub fn places(line: [Hold]) -> List<Place> {
-  claim shows_line(result, line)
+pub fn places(line: [Hold], viewer: Member) -> List<Place> {
+  claim shows_line(result, line, viewer)
 
-  List.filled_by(line.size, at => placed(line[at], at + 1))
+  List.filled_by(line.size, at => placed(line[at], at + 1, viewer.library_id))
 }
 
-// True if each hold is shown where it stands, as it is, and numbered from 1.
-pub spec fn shows_line(shown: [Place], line: [Hold]) -> Bool {
+// True if each hold is shown where it stands, as it is, and numbered from 1. All that depends on
+// the viewer is that a librarian doesn't get the codes of another library's readers.
+pub spec fn shows_line(shown: [Place], line: [Hold], viewer: Member) -> Bool {
   shown.size == line.size and every at, hold in line {
     shown[at].place == at + 1
       and shown[at].id == hold.id
       and shown[at].library_id == hold.library_id
-      and shown[at].reader == hold.reader
       and shown[at].requested_at == hold.requested_at
+      and if viewer.library_id is some(own) and own != hold.library_id {
+        shown[at].reader is none
+      } else {
+        shown[at].reader == some(hold.reader)
+      }
   }
 }
 
@@ -72,7 +79,7 @@ fn place_hold(librarian: Librarian, edit tx: Tx, id: TitleId, new: NewHold) -> C
   // Counting the whole line makes two holds at once conflict, so that one is run again and takes a
   // later id. Otherwise a hold could be committed ahead of one that has been told its place.
   length = tx.one<Int>("select count(*) from {access.holds()} where title_id = {title.id}")
-  Created(placed(hold, row.required(length)))
+  Created(placed(hold, row.required(length), librarian.library_id))
 }
 
 // For a reader who has been served, or no longer wants the work.

@@ -1,8 +1,8 @@
 import tasks
 import server/scenarios { move_clock }
 import ./helpers {
-  column, new_cataloger, new_holds, new_library, new_title, readers_of, refusal, send_hold,
-  with_server,
+  column, new_cataloger, new_holds, new_library, new_title, readers_of, readers_seen, refusal,
+  send_hold, with_server,
 }
 
 with scenarios
@@ -16,7 +16,8 @@ test "readers stand in the order that they asked, even if the clock is set back"
     expect send_hold(north, emma, "ann").int_at("place") == 2
 
     view = north.desk.get("/titles/{emma}")
-    expect column(view, "line", "reader") == ["zoe", "ann"]
+    expect readers_of(emma) == ["zoe", "ann"]
+    expect readers_seen(view) == [none, "ann"]
     expect column(view, "line", "place") == ["1", "2"]
     expect view.int_at("line.0.library_id") == south.id
     expect view.text_at("line.0.requested_at").starts_with("2027-03-01T09:")

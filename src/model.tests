@@ -4,8 +4,8 @@ import json
 import tasks
 import server/scenarios { Reply }
 import ./helpers {
-  Branch, admin, column, new_library, new_title, new_volume, send_contents, send_hold, send_merge,
-  send_relink, send_withdrawal, volume_body, with_server,
+  Branch, admin, column, new_library, new_title, new_volume, readers_seen, send_contents, send_hold,
+  send_merge, send_relink, send_withdrawal, volume_body, with_server,
 }
 
 with scenarios
@@ -222,7 +222,11 @@ fn outcome_of(step: Step, reply: Reply) -> Outcome {
 fn ids_at(reply: Reply, field: Str) -> List<Int> { json.decode<List<Int>>(reply.json_at(field)) }
 
 fn expect_views_to_match(model: Model, branches: [Branch]) {
-  for record in Record.all { expect_title_to_match(model, record) }
+  for record in Record.all {
+    expect_title_to_match(model, record)
+    for library in Library.all { expect_line_to_match(model, branches, record, library) }
+  }
+
   for volume in model.volumes {
     expect_volume_to_match(model, volume)
     expect_check_to_match(model, branches, volume, volume.owner)
@@ -247,6 +251,15 @@ fn expect_title_to_match(model: Model, record: Record) {
   line = model.line(record)
   expect column(view, "line", "library_id") == line.map(((library, _)) => "{Int(library) + 1}")
   expect column(view, "line", "reader") == line.map(((_, code)) => "{code}")
+}
+
+// A librarian sees every place, and the codes of their own library's readers.
+fn expect_line_to_match(model: Model, branches: [Branch], record: Record, viewer: Library) {
+  view = branches[Int(viewer)].desk.get("/titles/{id_of(record)}")
+  line = model.line(record)
+  expect column(view, "line", "library_id") == line.map(((library, _)) => "{Int(library) + 1}")
+  expect readers_seen(view)
+    == line.map(((library, code)) => if library == viewer { some("{code}") } else { none })
 }
 
 fn expect_volume_to_match(model: Model, volume: Volume) {

@@ -2,9 +2,9 @@
 import json { Json }
 import sql { Row }
 import server/db { Tx }
-import server/http { SignedIn }
+import server/http
 import server/verbs { Verbs }
-import ./access { Barcode, LibraryId, Login, TitleId }
+import ./access { Barcode, LibraryId, Login, Member, TitleId }
 import ./holds { Place }
 import ./titles { Record }
 
@@ -27,10 +27,11 @@ data TitleView is Json {
   line: List<Place>,
 }
 
-fn show_title(_: SignedIn<Login>, edit tx: Tx, id: TitleId) -> TitleView {
-  // The view has the whole line of the title that it names.
+fn show_title(member: Member, edit tx: Tx, id: TitleId) -> TitleView {
+  // The view has the whole line of the title that it names, whoever asks.
   claim if succeeds {
-    last holds.line_of(title_id: result.id) returned line and holds.shows_line(result.line, line)
+    last holds.line_of(title_id: result.id) returned line
+      and holds.shows_line(result.line, line, member)
   }
 
   // Nobody is given a place behind someone who asked later, whichever title each asked for.
@@ -42,6 +43,11 @@ fn show_title(_: SignedIn<Login>, edit tx: Tx, id: TitleId) -> TitleView {
     }
   }
 
+  // A librarian is given no code but those of their own library's readers.
+  claim if succeeds and member.library_id is some(own) {
+    every place in result.line { place.reader is none or place.library_id == own }
+  }
+
   title = titles.find(edit tx, id)
   TitleView {
     id: title.id,
@@ -49,7 +55,7 @@ fn show_title(_: SignedIn<Login>, edit tx: Tx, id: TitleId) -> TitleView {
     author: title.author,
     records: titles.records_in(edit tx, title.id),
     copies: copies_of(edit tx, title.id),
-    line: holds.places(holds.line_of(edit tx, title.id)),
+    line: holds.places(holds.line_of(edit tx, title.id), member),
   }
 }
 
