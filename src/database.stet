@@ -141,5 +141,8 @@ pub Migrations is db.Schema {
                 select coalesce(merged_into, id) from title where title.id = old.title_id))
         """,
     ).block_rollback(),
+
+    // This changes no table. An older build would show every reader's code, so it mustn't start.
+    db.step("keep_readers_private", "select 1 as keep_readers_private").block_rollback(),
   ]
 }

@@ -32,6 +32,11 @@ claim never uses merges.move_line except [merges.merge]
 claim never uses access.own_volumes except [withdrawals.mark_withdrawn]
 claim never uses withdrawals.mark_withdrawn except [withdrawals.withdraw]
 
+// No route reads a line, with its readers' codes, but the title's view and the merge. A new hold
+// only counts its line.
+claim never uses access.holds except [holds.line_of, holds.place_hold]
+claim never uses holds.line_of except [title_view.show_title, merges.move_line]
+
 fn add_routes(edit router: http.Router<Login>) {
   libraries.add_routes(edit router)
   accounts.add_routes(edit router)

@@ -2,9 +2,10 @@
 import server/access_test { Customer }
 import server/scenarios
 import server/test_db
+import server/two_worlds
 import ./helpers {
   admin, copies_of, new_cataloger, new_holds, new_library, new_title, new_volume, readers_of,
-  send_contents, send_merge, send_relink, send_withdrawal, with_server,
+  send_contents, send_hold, send_merge, send_relink, send_withdrawal, with_server,
 }
 
 with scenarios
@@ -28,6 +29,30 @@ test "whatever fails, a merge is whole or not made, and its retry gets the same 
     retry = cataloger.post("/titles/{a}/merge", `{"duplicate_id":2}`)
     expect retry.body == `{"id":1,"dropped_hold_ids":[3]}`
     expect readers_of(a) == ["ann", "bo"] and copies_of(a) == ["v1"]
+  })
+}
+
+// North tries every route, including any that are added later, and each reply has to be the same
+// whichever code South sent. One of the two is also the code of North's own reader.
+test "no route tells a librarian which code another library's reader has" {
+  set_time_limit(5m)
+  is_merged = each(false, true)
+  two_worlds.run(with_server, worlds => {
+    (north, south) = (new_library("North"), new_library("South"))
+    (a, b) = (new_title(north, "A"), new_title(south, "B"))
+    for barcode in ["v1", "v2"] { new_volume(barcode, north, [a, b]) }
+    new_holds(north, a, ["ann"])
+    _ = worlds.secretly_either(
+      owner: south.desk,
+      outsiders: [north.desk],
+      () => send_hold(south, b, "ann"),
+      () => send_hold(south, b, "bo"),
+    )
+    if is_merged { expect send_merge(a, b).status() == 200 }
+
+    _ = north.desk.delete("/titles/{b}/holds/bo")
+    _ = send_hold(north, b, "bo")
+    _ = send_withdrawal(north, "v1")
   })
 }
 
