@@ -25,11 +25,17 @@ pub fn refusal(reply: Reply) -> Text { "{reply.status()} {reply.text_at("code")}
 // A library, with a client for one of its librarians.
 pub data Branch { id: Int, desk: TestClient }
 
+pub fn send_library(name: Str) -> Reply {
+  admin().post("/libraries", json.object().put("name", name).finish())
+}
+
 pub fn new_library(name: Str) -> Branch {
-  id = admin().post("/libraries", json.object().put("name", name).finish()).int_at("id")
+  id = send_library(name).int_at("id")
   account = json.object().put("name", name).put("role", "librarian").put("library_id", id)
   Branch { id, desk: new_account(name, account.finish()) }
 }
+
+pub fn library_names() -> List<Text> { column(admin().get("/libraries"), "items", "name") }
 
 pub fn new_cataloger() -> TestClient {
   new_account("cataloger", `{"name":"Cat","role":"cataloger"}`)

@@ -2,8 +2,10 @@
 import error
 import json { Json }
 import sql { Row }
+import unicode
 import server/db { Page, Tx }
 import server/http { Created, SignedIn }
+import server/row
 import server/verbs { Verbs }
 import ./access { Admin, LibraryId, Login }
 import ./fields { Name, Paging }
@@ -17,12 +19,29 @@ pub data Library is Json, Row { id: LibraryId, name: Text }
 data NewLibrary is Json { name: Name }
 
 fn add_library(admin: Admin, edit tx: Tx, new: NewLibrary) -> Created<Library> {
-  added = tx.execute_one<Library>("""
-    insert into {access.libraries_to_edit(admin)} (name) values ({new.name})
-    on conflict (name) do nothing returning *
-    """)
-  Created(added else fail error.conflict("A library has that name already.", code: "name_taken"))
+  check_name_is_free(edit tx, new.name)
+  Created(
+    row.required(
+      tx.execute_one<Library>(
+        "insert into {access.libraries_to_edit(admin)} (name) values ({new.name}) returning *"
+      )
+    )
+  )
 }
+
+// Names are compared here, since what the database would fold depends on its locale, and it may
+// hold twins from before this rule. Reading every library also makes two requests at once conflict,
+// so that one is run again and finds the other's name.
+fn check_name_is_free(edit tx: Tx, name: Str) {
+  key = key_of(name)
+  libraries = tx.all<Library>("select * from {access.libraries()}")
+  if libraries.any(library => key_of(library.name) == key) {
+    fail error.conflict("A library has that name already.", code: "name_taken")
+  }
+}
+
+// Two names are the same if their keys are. `name_key` leaves the spaces between words as they are.
+fn key_of(name: Str) -> Text { unicode.words(unicode.name_key(name)).join(" ") }
 
 fn list_libraries(_: SignedIn<Login>, paging: Paging) -> Page<Library> {
   db.page<Library>(access.libraries(), "id", paging.page())
