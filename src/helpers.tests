@@ -1,6 +1,7 @@
 // What the scenes share. A scene runs the real server beside an empty database, on a simulated
 // network and clock.
 import json
+import sql
 import server/db { Schema }
 import server/scenarios { Reply, TestClient, as_user }
 import server/test_db
@@ -11,6 +12,12 @@ const admin_token: Str = "the-admin-token-for-tests"
 
 pub fn with_server(scene: fn()) {
   test_db.run(main.main, database.Migrations.steps, settings: ["ADMIN_TOKEN={admin_token}"], scene)
+}
+
+// Starts the server on rows from a build that had only the first `step_count` migrations.
+pub fn with_upgraded_server(step_count: Int, inserts: [Sql], scene: fn()) {
+  steps = database.Migrations.steps[..step_count]
+  test_db.run(main.main, steps, settings: ["ADMIN_TOKEN={admin_token}"], inserts: inserts, scene)
 }
 
 pub fn with_token(name: Str, token: Str) -> TestClient {
@@ -33,6 +40,10 @@ pub fn new_library(name: Str) -> Branch {
   id = send_library(name).int_at("id")
   account = json.object().put("name", name).put("role", "librarian").put("library_id", id)
   Branch { id, desk: new_account(name, account.finish()) }
+}
+
+pub fn send_rename(library_id: Int, name: Str) -> Reply {
+  admin().put("/libraries/{library_id}/name", json.object().put("name", name).finish())
 }
 
 pub fn library_names() -> List<Text> { column(admin().get("/libraries"), "items", "name") }

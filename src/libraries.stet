@@ -13,13 +13,14 @@ import ./fields { Name, Paging }
 pub fn add_routes(edit router: http.Router<Login>) {
   router.change("POST /libraries", add_library)
   router.read("GET /libraries", list_libraries)
+  router.change("PUT /libraries/:id/name", rename_library)
 }
 
 pub data Library is Json, Row { id: LibraryId, name: Text }
-data NewLibrary is Json { name: Name }
+data NewName is Json { name: Name }
 
-fn add_library(admin: Admin, edit tx: Tx, new: NewLibrary) -> Created<Library> {
-  check_name_is_free(edit tx, new.name)
+fn add_library(admin: Admin, edit tx: Tx, new: NewName) -> Created<Library> {
+  check_name_is_free(edit tx, new.name, renamed: none)
   Created(
     row.required(
       tx.execute_one<Library>(
@@ -29,13 +30,26 @@ fn add_library(admin: Admin, edit tx: Tx, new: NewLibrary) -> Created<Library> {
   )
 }
 
+// Everything else refers to a library by its id, so only this row changes.
+fn rename_library(admin: Admin, edit tx: Tx, id: LibraryId, new: NewName) -> Library {
+  _ = error.found(tx.find<Library>(access.libraries(), id))
+  check_name_is_free(edit tx, new.name, renamed: id)
+  row.required(
+    tx.execute_one<Library>(
+      "update {access.libraries_to_edit(admin)} set name = {new.name} where id = {id} returning *"
+    )
+  )
+}
+
+// Fails if any library has the name, apart from the one that's being renamed.
+//
 // Names are compared here, since what the database would fold depends on its locale, and it may
 // hold twins from before this rule. Reading every library also makes two requests at once conflict,
 // so that one is run again and finds the other's name.
-fn check_name_is_free(edit tx: Tx, name: Str) {
+fn check_name_is_free(edit tx: Tx, name: Str, renamed: LibraryId?) {
   key = key_of(name)
   libraries = tx.all<Library>("select * from {access.libraries()}")
-  if libraries.any(library => key_of(library.name) == key) {
+  if libraries.any(library => some(library.id) != renamed and key_of(library.name) == key) {
     fail error.conflict("A library has that name already.", code: "name_taken")
   }
 }

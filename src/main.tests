@@ -94,6 +94,7 @@ fn set_up_library(name: Str) -> Customer {
     staff_only: [
       "/accounts/*",
       "POST /libraries",
+      "PUT /libraries/:id/name",
       "POST /titles/:id/merge",
       "POST /volumes",
       "PUT /volumes/*",
@@ -104,6 +105,7 @@ fn set_up_library(name: Str) -> Customer {
       (desk, "select * from hold where library_id <> {library.id}"),
       (desk, "select * from title where library_id <> {library.id}"),
       (desk, "select * from volume_title"),
+      (desk, "select * from library"),
       (desk, "select id, role, library_id, token_hash::text from account"),
     ],
   }
