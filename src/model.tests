@@ -4,8 +4,9 @@ import json
 import tasks
 import server/scenarios { Reply }
 import ./helpers {
-  Branch, admin, column, new_library, new_title, new_volume, readers_seen, send_contents, send_hold,
-  send_merge, send_relink, send_withdrawal, volume_body, with_server,
+  Branch, admin, column, library_names, new_library, new_title, new_volume, readers_seen,
+  send_contents, send_hold, send_library, send_merge, send_relink, send_rename, send_withdrawal,
+  volume_body, with_server,
 }
 
 with scenarios
@@ -20,6 +21,16 @@ type Book = v1 | v2 | v3 | v4 | v5
 type Tray = upper | lower
 type Contents = List<Record> where 1 <= it.size <= 5
 
+// Ways to write a library's name. Those with the same `meaning` are one name.
+table Spelling  | written: Str             | meaning: Str {
+  north         | "north"                  | "north"
+  loud_north    | " NORTH\t"               | "north"
+  south         | "south"                  | "south"
+  school        | "École Sud"              | "école sud"
+  spaced_school | "e\u{301}cole\u{a0} sud" | "école sud"
+  plain_school  | "Ecole Sud"              | "ecole sud"
+}
+
 data Request { record: Record, library: Library, code: Code }
 
 data Volume {
@@ -33,7 +44,8 @@ data Volume {
 data Model {
   // For each record, the one that it has been merged into, or itself.
   work_of: List<Record> = [:a, :b, :c, :d],
-  requests: List<Request> = [],  // oldest first
+  requests: List<Request> = [],              // oldest first
+  names: List<Spelling> = [:north, :south],  // each library's, including any that are added
 
   // Only v3's third work keeps it in the depot. v5 has yet to arrive.
   volumes: List<Volume> = [
@@ -86,6 +98,8 @@ type Step =
   | relink(Book, Record, Record)
   | bind(Book, Contents)
   | withdraw(Book, Library)
+  | add_library(Spelling)
+  | rename(Library, Spelling)
 
 // What a step's reply says.
 type Outcome =
@@ -143,7 +157,23 @@ fn Model.apply(edit self, step: Step) -> Outcome {
       @volumes[Int(book)].is_shelved = false
       :done(200)
     }
+    :add_library(name) => @set_names(before.names + [name], :done(201))
+    :rename(library, name) => {
+      var names = copy before.names
+      names[Int(library)] = name
+      @set_names(names, :done(200))
+    }
   }
+}
+
+// Any change of names goes ahead, unless it would leave two libraries with one.
+fn Model.set_names(edit self, names: [Spelling], outcome: Outcome) -> Outcome {
+  if Set.of(names.map(name => "{name.meaning}")).size < names.size {
+    return :refused(409, "name_taken")
+  }
+
+  @names = names
+  outcome
 }
 
 fn Model.merge(edit self, survivor: Record, duplicate: Record) -> Outcome {
@@ -203,6 +233,8 @@ fn send(step: Step, branches: [Branch]) -> Outcome {
     :relink(book, wrong, right) => send_relink(book.name, id_of(wrong), id_of(right))
     :bind(book, records) => send_contents(book.name, records.map(id_of))
     :withdraw(book, library) => send_withdrawal(branches[Int(library)], book.name)
+    :add_library(name) => send_library(name.written)
+    :rename(library, name) => send_rename(branches[Int(library)].id, name.written)
   }
 
   outcome_of(step, reply)
@@ -222,6 +254,7 @@ fn outcome_of(step: Step, reply: Reply) -> Outcome {
 fn ids_at(reply: Reply, field: Str) -> List<Int> { json.decode<List<Int>>(reply.json_at(field)) }
 
 fn expect_views_to_match(model: Model, branches: [Branch]) {
+  expect library_names() == model.names.map(name => "{name.written}")
   for record in Record.all {
     expect_title_to_match(model, record)
     for library in Library.all { expect_line_to_match(model, branches, record, library) }
@@ -242,7 +275,8 @@ fn expect_title_to_match(model: Model, record: Record) {
 
   copies = model.copies(record)
   expect column(view, "copies", "barcode") == copies.map(volume => "{volume.book}")
-  expect column(view, "copies", "owner") == copies.map(volume => "{volume.owner}")
+  expect column(view, "copies", "owner")
+    == copies.map(volume => "{model.names[Int(volume.owner)].written}")
   expect column(view, "copies", "owner_id") == copies.map(volume => "{Int(volume.owner) + 1}")
   expect column(view, "copies", "tray") == copies.map(volume => volume.tray)
   expect column(view, "copies", "is_bound_with_others")
@@ -304,6 +338,19 @@ test "the server agrees with the model on volumes that are added and bound" {
   expect_steps_to_match([], steps)
 }
 
+test "the server agrees with the model on libraries that are added and renamed" {
+  steps: List<Step> = [
+    :add_library(:loud_north),
+    :rename(:north, :loud_north),
+    :rename(:north, :spaced_school),
+    :rename(:south, :school),
+    :add_library(:plain_school),
+    :rename(:south, :north),
+    :add_library(:south),
+  ]
+  expect_steps_to_match([from_north(:ann, :a)], steps)
+}
+
 fn expect_steps_to_match(waiting: [Request], steps: [Step]) {
   with_server(() => {
     var model = Model {}
@@ -339,6 +386,8 @@ const races: List<(Step, Step)> = [
   (:withdraw(:v1, :north), :move(:v1, :upper)),
   (:withdraw(:v1, :north), :bind(:v1, [:a, :c, :d])),
   (:withdraw(:v1, :north), :withdraw(:v1, :north)),
+  (:rename(:north, :school), :add_library(:loud_north)),
+  (:rename(:north, :school), :hold(from_north(:bo, :b))),
 ]
 
 test "two steps at once act as the model does, in one order or the other" {

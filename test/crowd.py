@@ -14,8 +14,8 @@ ADMIN = secrets.token_hex(16)
 PORTS = [int(os.environ["PORT"]), int(os.environ["PORT"]) + 1]
 
 
-def send(token, method, path, body=None):
-    connection = http.client.HTTPConnection("127.0.0.1", secrets.choice(PORTS), timeout=60)
+def send(token, method, path, body=None, port=None):
+    connection = http.client.HTTPConnection("127.0.0.1", port or secrets.choice(PORTS), timeout=60)
     headers = {"Authorization": f"Bearer {token}", "Content-Type": "application/json"}
     connection.request(method, path, None if body is None else json.dumps(body), headers)
     response = connection.getresponse()
@@ -141,6 +141,46 @@ def slow_searches_hold_up_no_reader(library, desk):
         search.close()
 
 
+def a_crowd_wants_one_name(library, desk):
+    def add(name):
+        return call(ADMIN, "POST", "/libraries", {"name": name})["id"]
+
+    def ask(request):
+        method, path, name, port = request
+        return send(ADMIN, method, path, {"name": name}, port)
+
+    branches = together(add, [f"Branch {n}" for n in range(32)])
+    for turn in range(20):
+        name = f"West {turn}"
+        routes = [("POST", "/libraries")] * 8
+        routes += [("PUT", f"/libraries/{branch}/name") for branch in branches[:8]]
+        spellings = [name, name, name.upper(), f" {name}"]
+        requests = [(*route, secrets.choice(spellings), PORTS[n % 2]) for n, route in enumerate(routes)]
+
+        replies = together(ask, requests[::-1] if turn % 2 else requests)
+        refusals = [(status, reply.get("code")) for status, reply in replies if status >= 300]
+        assert refusals == [(409, "name_taken")] * 15, refusals
+
+
+def a_library_is_renamed_while_its_readers_join_a_line(library, desk):
+    title = add_title(library, "much-wanted")
+    longest = "\U0001d160" * 199  # Each of these is three characters once it's normalized.
+
+    def act(n):
+        if n % 30:
+            return call(desk, "POST", f"/titles/{title}/holds", {"reader": f"reader-{n}"})
+        name = longest + str(n // 30)
+        assert call(ADMIN, "PUT", f"/libraries/{library}/name", {"name": name})["name"] == name
+
+    holds = sorted(filter(None, together(act, range(300))), key=lambda hold: hold["place"])
+    assert call(desk, "GET", f"/titles/{title}")["line"] == holds
+
+    _, other_desk = add_library("East")
+    for hold in holds:
+        del hold["reader"]
+    assert call(other_desk, "GET", f"/titles/{title}")["line"] == holds
+
+
 def wait_until_up(port):
     for _ in range(300):
         try:
@@ -186,5 +226,7 @@ if __name__ == "__main__":
         a_crowd_joins_two_lines_that_are_then_merged,
         two_long_lines_are_merged_whole,
         the_largest_bound_volume,
+        a_crowd_wants_one_name,
+        a_library_is_renamed_while_its_readers_join_a_line,
         slow_searches_hold_up_no_reader,
     ])
