@@ -20,6 +20,11 @@ pub data Library is Json, Row { id: LibraryId, name: Text }
 data NewName is Json { name: Name }
 
 fn add_library(admin: Admin, edit tx: Tx, new: NewName) -> Created<Library> {
+  // Nothing is written until no library at all has been found with the name.
+  claim before access.libraries_to_edit(_) {
+    check_name_is_free(name: new.name, renamed: none) returned _
+  }
+
   check_name_is_free(edit tx, new.name, renamed: none)
   Created(
     row.required(
@@ -32,6 +37,11 @@ fn add_library(admin: Admin, edit tx: Tx, new: NewName) -> Created<Library> {
 
 // Everything else refers to a library by its id, so only this row changes.
 fn rename_library(admin: Admin, edit tx: Tx, id: LibraryId, new: NewName) -> Library {
+  // Nothing is written until no other library has been found with the name.
+  claim before access.libraries_to_edit(_) {
+    check_name_is_free(name: new.name, renamed: some(id)) returned _
+  }
+
   _ = error.found(tx.find<Library>(access.libraries(), id))
   check_name_is_free(edit tx, new.name, renamed: id)
   row.required(
@@ -47,6 +57,17 @@ fn rename_library(admin: Admin, edit tx: Tx, id: LibraryId, new: NewName) -> Lib
 // hold twins from before this rule. Reading every library also makes two requests at once conflict,
 // so that one is run again and finds the other's name.
 fn check_name_is_free(edit tx: Tx, name: Str, renamed: LibraryId?) {
+  claim if succeeds { Tx.all<Library> returned _ }
+  claim after Tx.all<Library> returned rows {
+    if any other in rows {
+      some(other.id) != renamed and key_of(other.name) == key_of(name)
+    } {
+      fails error.Error { status: 409, code, .. } and code == "name_taken"
+    } else {
+      succeeds
+    }
+  }
+
   key = key_of(name)
   libraries = tx.all<Library>("select * from {access.libraries()}")
   if libraries.any(library => some(library.id) != renamed and key_of(library.name) == key) {

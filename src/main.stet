@@ -37,6 +37,9 @@ claim never uses withdrawals.mark_withdrawn except [withdrawals.withdraw]
 claim never uses access.holds except [holds.line_of, holds.place_hold]
 claim never uses holds.line_of except [title_view.show_title, merges.move_line]
 
+// Only the two routes that check a name can write to a library.
+claim never uses access.libraries_to_edit except [libraries.add_library, libraries.rename_library]
+
 fn add_routes(edit router: http.Router<Login>) {
   libraries.add_routes(edit router)
   accounts.add_routes(edit router)
