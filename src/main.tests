@@ -1,6 +1,6 @@
 // What has to hold across all of the routes.
 import server/access_test { Customer }
-import server/scenarios
+import server/scenarios { anonymous, set_peer }
 import server/test_db
 import server/two_worlds
 import ./helpers {
@@ -29,6 +29,14 @@ test "whatever fails, a merge is whole or not made, and its retry gets the same 
     retry = cataloger.post("/titles/{a}/merge", `{"duplicate_id":2}`)
     expect retry.body == `{"id":1,"dropped_hold_ids":[3]}`
     expect readers_of(a) == ["ann", "bo"] and copies_of(a) == ["v1"]
+  })
+}
+
+test "the health check doesn't look at the database" {
+  with_server(() => {
+    set_peer("sql", :down)
+    expect anonymous().get("/healthz").status() == 200
+    expect admin().get("/libraries").status() == 503
   })
 }
 
