@@ -1,18 +1,20 @@
 # Notes
 
 ## Open questions
-- **Should other names that look alike be one name?** Only the differences in rule 11 are ignored.
-  So "North" with a zero-width space, a full-width "Ｎ" or a Greek "ο" is another name, which an
-  admin can correct by a rename. Case follows Unicode's default rules, so "Straße" is "STRASSE", but
-  the Turkish "Işık" isn't "IŞIK".
+- **What ends the loan of a volume that's lost?** Only a return does. Until then the volume is listed
+  as a copy and can't be withdrawn, and once it's returned on paper it counts as a spare again.
+- **How long should a returned loan be kept?** It stays in the database for good, with its reader's
+  code, though no route lists it.
 
 ## Rules that must always hold
 1. Readers stand in line in the order that they asked, however many merges follow.
 2. A merge drops no reader. One who was in both lines keeps only the earlier place.
 3. The depot's last copy of a work is never withdrawn, even if it's bound with other works, or two
-   libraries withdraw their copies at the same moment.
+   libraries withdraw their copies at the same moment. Only a copy on the shelf is a spare, which
+   means one that's neither out nor withdrawn.
 4. A volume's owner never changes, by a merge or in any other way.
-5. Only its owner withdraws a volume, and only a reader's own library ends their hold.
+5. Only its owner withdraws a volume, and only a reader's own library ends their hold, unless a loan
+   to that reader serves it.
 6. No copy or hold is left behind on a title that has been merged away.
 7. A withdrawn volume is never put back, and its barcode isn't used again.
 8. No write starts on a token that has been revoked or replaced, even if its request had begun to
@@ -23,14 +25,23 @@
 11. No request gives a library a name that another has, even if two arrive at once at different
     servers. Names are the same if they differ only in case, in whitespace at either end, in the
     amount or kind of whitespace between words, or in how Unicode encodes a letter. Accents count.
+12. A loan goes to the first in line, and never takes a work's last copy on the shelf from another
+    reader who asked earlier.
+13. A volume is out to one reader at most, and is never both out and withdrawn, even if requests
+    arrive at once at different servers.
+14. A loan ends its own reader's holds on that volume's works, and no others, all together or not at
+    all.
 
 ## Other rules
 - A reader is a library together with its code for them. Someone with cards at two libraries is two
   readers, and keeps both places in a merge.
 - In a line, a librarian gets `reader` only for their own library's holds, and nothing takes its
   place in the others. Catalogers and admins see every code.
-- There's no quota of holds, and the depot's staff don't end them.
+- There's no quota of holds, and the depot's staff only end them by a loan.
 - A library's name is kept as it was sent, and is free once no library has it any longer.
+- Other look-alikes than those of rule 11 are different names, such as "North" with a zero-width
+  space, a full-width "Ｎ" or a Greek "ο". Case follows Unicode's default rules, so "Straße" is
+  "STRASSE", but the Turkish "Işık" isn't "IŞIK".
 - Only an admin renames a library. It keeps its id, accounts, records, volumes and holds, and may
   take another spelling of its own name, unless another library has that name too.
 - Twins from before rule 11 both go on working, and either can be renamed to a free name. Until
@@ -48,6 +59,24 @@
   staff ask. It reserves nothing, and the withdrawal itself checks again.
 - A withdrawn volume can still be looked up, but isn't a copy. It can't be relinked or moved.
 - A volume that's withdrawn by mistake is added again under a new barcode.
+- A loan is for 28 days of 24 hours, and may take the last copy of the title that it's for.
+- A loan's refusals are, in order: 403 for a librarian, 404 for the title, `unknown_volume` for any
+  text that's no volume's barcode, `already_withdrawn`, `on_loan`, `not_linked`, `nobody_waiting`
+  and `earlier_reader`.
+- `earlier_reader` means that the volume is the only copy on the shelf of another work, for which a
+  different reader asked before this one asked for this title. That's so even if this reader is
+  first in that work's line too, and the volume can then be lent for whichever was asked for first.
+- A return restores no hold, and lends to nobody.
+- A volume that's out is still a copy, in a title's view and for `left_without_copies`. Both views
+  give its `due_at`, and nothing about who has it. Its tray can change, but its works can't.
+- A withdrawal's refusals are, in order: `not_owner`, `already_withdrawn`, `on_loan`, `last_copy`.
+  `last_copy_of` goes by the other copies on the shelf, even for a volume that's out.
+- A merge ends no loan, and the loan's title is then the survivor.
+- Having a loan doesn't keep a reader from joining a line, or from keeping their place in a merge.
+- The pulls are the titles that could be lent now, in the order that their first readers asked. Of
+  the copies whose loan wouldn't be refused, each names the one with the fewest works, and then the
+  first barcode in ASCII order. They reserve nothing, so a volume may be listed twice.
+- A librarian's list of loans has only those of their own library's readers, whoever owns the volume.
 - A merge has two minutes, and other requests 30 s. A large merge may make all other writes wait
   for up to 15 s, and one that needs longer than that may fail with 503 until the depot is quiet.
 - Each server runs four searches at once, and at most three for one account. Others wait up to 25 s.
