@@ -13,9 +13,9 @@ pub spec fn is_in_request_order(line: [Hold]) -> Bool {
 }
 
 // Libraries choose their readers' codes separately, so a code alone isn't a person.
-data Reader { library_id: LibraryId, code: Text }
+pub data Reader { library_id: LibraryId, code: Text }
 
-fn Hold.whose(self) -> Reader { Reader { library_id: @library_id, code: @reader } }
+pub fn Hold.whose(self) -> Reader { Reader { library_id: @library_id, code: @reader } }
 
 spec fn is_same_reader(a: Hold, b: Hold) -> Bool {
   a.library_id == b.library_id and a.reader == b.reader

@@ -1,0 +1,66 @@
+import ./access { LibraryId }
+
+const a = TitleId(0)
+const b = TitleId(1)
+
+fn request(id: Int, title_id: TitleId, reader: Str, library_id: Int = 1) -> Request {
+  hold = Hold {
+    id: HoldId(id),
+    library_id: LibraryId(library_id),
+    reader,
+    requested_at: Moment.epoch(),
+  }
+
+  Request { title_id, hold }
+}
+
+// The volume v1, which is the only copy of a. It's bound with b, which has these on the shelf.
+fn offer(requests: [Request], copies_of_b: List<Text> = ["v1"]) -> Offer {
+  barcode = Barcode("v1")
+  works = [
+    Work { id: a, copies: [barcode] },
+    Work { id: b, copies: copies_of_b.map(code => Barcode(code)) },
+  ]
+  Offer { barcode, is_withdrawn: false, is_on_loan: false, works, requests }
+}
+
+test "the earliest hold on the title is served, even by the last copy" {
+  ann = request(2, a, "ann")
+  expect offer([request(3, a, "bo"), ann, request(4, b, "cy")]).decide(a) == :lend(ann.hold)
+}
+
+test "the first refusal that applies is given" {
+  out = Offer { ..offer([]), is_on_loan: true }
+  expect Offer { ..out, is_withdrawn: true }.decide(TitleId(9)) == :refuse(:already_withdrawn)
+  expect out.decide(TitleId(9)) == :refuse(:on_loan)
+  expect offer([]).decide(TitleId(9)) == :refuse(:not_linked)
+  expect offer([request(1, b, "bo")]).decide(a) == :refuse(:nobody_waiting)
+}
+
+test "an earlier reader of another work keeps its only copy, but not one of two" {
+  requests = [request(1, b, "bo"), request(2, a, "ann")]
+  expect offer(requests).decide(a) == :refuse(:earlier_reader)
+  expect offer(requests, ["v1", "v1"]).decide(a) == :refuse(:earlier_reader)
+  expect offer(requests, ["v1", "v2"]).decide(a) == :lend(requests[1].hold)
+}
+
+test "a reader's own earlier hold doesn't stop their loan, but one just behind it does" {
+  (for_b, for_a) = (request(1, b, "ann"), request(3, a, "ann"))
+  expect offer([for_b, for_a]).decide(a) == :lend(for_a.hold)
+
+  crowded = offer([for_b, request(2, b, "bo"), for_a])
+  expect crowded.decide(a) == :refuse(:earlier_reader)
+  expect crowded.decide(b) == :lend(for_b.hold)
+}
+
+test "two libraries' readers with one code are different people" {
+  (north, south) = (request(1, b, "ann"), request(2, a, "ann", library_id: 2))
+  expect offer([north, south]).decide(a) == :refuse(:earlier_reader)
+  expect offer([north, south]).served_with(north.hold) == [HoldId(1)]
+}
+
+test "a loan serves its reader's holds on every work, wherever they stand" {
+  ann = request(1, a, "ann")
+  expect offer([request(3, b, "ann"), request(2, b, "bo"), ann]).served_with(ann.hold)
+    == [HoldId(1), HoldId(3)]
+}
