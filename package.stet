@@ -9,7 +9,8 @@ limits src/main.stet
   only src/access may use server/tables
   nobody may use db.unchecked
 
-  // A merge can't write to a volume, and nothing but a merge can touch another library's holds.
+  // A merge can't write to a volume, and only a merge or a loan touches other libraries' holds.
   only src/volumes may use src/access.volumes_to_shelve
   only src/withdrawals may use src/access.own_volumes
   only src/merges may use src/access.titles_to_merge, src/access.holds_to_merge
+  only src/loans may use src/access.holds_to_serve, src/access.loans_to_edit

@@ -184,10 +184,16 @@ Links is tables.Shared { name = "volume_title" }
 pub fn links() -> sql.Rows<Links> { Links.rows().read_only() }
 
 // The links that count as copies. A withdrawn volume keeps its links, as a record of what it held.
-pub fn shelved_links() -> sql.Rows<Links> {
+pub fn copy_links() -> sql.Rows<Links> {
   links().where("""
     barcode in (select volume.barcode from {volumes()} where volume.withdrawn_at is null)
     """)
+}
+
+// The copies that are on the shelf. One that's out may never come back, so it's no spare.
+pub fn shelved_links() -> sql.Rows<Links> {
+  copy_links()
+    .where("not exists (select 1 from {due_dates()} due where due.barcode = volume_title.barcode)")
 }
 
 pub fn links_to_edit(_: Cataloger) -> sql.Writable<Links, sql.Everyone> { Links.rows() }
@@ -214,3 +220,31 @@ pub fn own_holds(librarian: Librarian) -> sql.Writable<Holds, sql.Everyone> {
 }
 
 pub fn holds_to_merge(_: Cataloger) -> sql.Writable<Holds, sql.Everyone> { Holds.rows() }
+
+pub fn every_hold(_: Cataloger) -> sql.Rows<Holds> { Holds.rows().read_only() }
+
+pub fn holds_to_serve(_: Cataloger) -> sql.Writable<Holds, sql.Everyone> { Holds.rows() }
+
+// ## Loans
+
+pub type Loans {}
+pub type LoanId = Id<Loans>
+
+Loans is tables.Shared {
+  name = "loan"
+  fixed = ["id", "barcode", "library_id", "reader"]
+}
+
+pub Loans is row_ids.Table {
+  Key = Int
+  fn column() -> row_ids.Column { Loans.whole().ids_in("id") }
+}
+
+pub data DueDate is Row { barcode: Barcode, due_at: Moment }
+
+// The volumes that are out. Anyone may know this, since it says nothing about who has them.
+pub fn due_dates() -> sql.Rows<DueDate> {
+  "select barcode, due_at from {Loans.rows()} where returned_at is null"
+}
+
+pub fn loans_to_edit(_: Cataloger) -> sql.Writable<Loans, sql.Everyone> { Loans.rows() }

@@ -144,5 +144,46 @@ pub Migrations is db.Schema {
 
     // This changes no table. An older build would show every reader's code, so it mustn't start.
     db.step("keep_readers_private", "select 1 as keep_readers_private").block_rollback(),
+
+    // A loan keeps the title and the hold that it was made for, though that title may be merged
+    // away, and that hold is deleted. An older build would take a volume that's out for a spare.
+    db.step(
+      "create_loan",
+      """
+        create table loan (
+          id bigserial primary key,
+          barcode text not null references volume,
+          title_id bigint not null references title,
+          hold_id bigint not null,
+          library_id bigint not null references library,
+          reader text not null,
+          lent_at timestamptz not null default now(),
+          due_at timestamptz not null,
+          returned_at timestamptz);
+        create unique index one_loan_at_a_time on loan (barcode) where returned_at is null
+        """,
+    ).block_rollback(),
+
+    // This replaces reader_stays_in_line, and adds one way to leave a line: the hold is marked as
+    // served by its own reader's loan, of a volume that has the work.
+    db.step("mark_served_holds", "alter table hold add column served_by bigint"),
+    db_rules.on_delete(
+      "reader_stays_in_line_until_served",
+      "hold",
+      """
+        old.ended_by = old.library_id
+          or old.id > (
+            select kept.id from hold kept
+            where kept.library_id = old.library_id and kept.reader = old.reader
+              and kept.title_id = (
+                select coalesce(merged_into, id) from title where title.id = old.title_id))
+          or exists (
+            select 1 from loan join volume_title link on link.barcode = loan.barcode
+            where loan.id = old.served_by and loan.returned_at is null
+              and loan.library_id = old.library_id and loan.reader = old.reader
+              and link.title_id = old.title_id)
+        """,
+    ),
+    db_rules.drop("reader_stays_in_line"),
   ]
 }

@@ -126,3 +126,9 @@ pub fn send_merge(survivor_id: Int, duplicate_id: Int) -> Reply {
 pub fn send_withdrawal(library: Branch, barcode: Str) -> Reply {
   library.desk.post("/volumes/{barcode}/withdrawal", "")
 }
+
+pub fn loan_body(barcode: Str) -> Text { json.object().put("barcode", barcode).finish() }
+
+pub fn send_loan(title_id: Int, barcode: Str) -> Reply {
+  admin().post("/titles/{title_id}/loans", loan_body(barcode))
+}

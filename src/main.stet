@@ -16,6 +16,7 @@ import ./libraries
 import ./withdrawals
 import ./merges
 import ./holds
+import ./loans
 import ./relinks
 import ./title_view
 import ./volumes
@@ -50,6 +51,7 @@ fn add_routes(edit router: http.Router<Login>) {
   holds.add_routes(edit router)
   merges.add_routes(edit router)
   withdrawals.add_routes(edit router)
+  loans.add_routes(edit router)
   router.health("/healthz", () => true)
 }
 

@@ -5,7 +5,7 @@ import server/test_db
 import server/two_worlds
 import ./helpers {
   admin, copies_of, new_cataloger, new_holds, new_library, new_title, new_volume, readers_of,
-  send_contents, send_hold, send_merge, send_relink, send_withdrawal, with_server,
+  send_contents, send_hold, send_loan, send_merge, send_relink, send_withdrawal, with_server,
 }
 
 with scenarios
@@ -90,6 +90,14 @@ fn set_up_library(name: Str) -> Customer {
   _ = library.desk.get("/volumes/{name}-b/withdrawal")
   _ = admin().post("/accounts", `{"name":"Deputy","role":"admin"}`)
 
+  lent = new_title(library, "{name}-lent")
+  for at, borrower in [library, library, other, other, other] {
+    new_volume("{name}-lent-{at}", library, [lent])
+    new_holds(borrower, lent, ["{name}-borrower-{at}"])
+  }
+
+  for at in 0..3 { _ = send_loan(lent, "{name}-lent-{at}") }
+
   _ = new_title(library, "{name}-second")
   for list in ["/libraries", "/titles"] {
     _ = library.desk.get("{list}?after={library.desk.get("{list}?limit=1").text_at("next")}")
@@ -104,6 +112,7 @@ fn set_up_library(name: Str) -> Customer {
       "POST /libraries",
       "PUT /libraries/:id/name",
       "POST /titles/:id/merge",
+      "POST /titles/:id/loans",
       "POST /volumes",
       "PUT /volumes/*",
       "POST /volumes/:barcode*/relink",
@@ -113,6 +122,7 @@ fn set_up_library(name: Str) -> Customer {
       (desk, "select * from hold where library_id <> {library.id}"),
       (desk, "select * from title where library_id <> {library.id}"),
       (desk, "select * from volume_title"),
+      (desk, "select * from loan"),
       (desk, "select * from library"),
       (desk, "select id, role, library_id, token_hash::text from account"),
     ],

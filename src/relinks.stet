@@ -60,7 +60,7 @@ fn replace_links(
   left_without_copies = tx.all<TitleId>("""
     select id from {access.titles()}
     where id = any({unlinked})
-      and not exists (select 1 from {access.shelved_links()} link where link.title_id = title.id)
+      and not exists (select 1 from {access.copy_links()} link where link.title_id = title.id)
     order by id
     """)
   Relinked { volume: volumes.view(edit tx, volume), left_without_copies }

@@ -65,7 +65,7 @@ fn copies_of(edit tx: Tx, id: TitleId) -> List<ShelvedCopy> {
       exists (
         select 1 from {access.links()} other
         where other.barcode = volume.barcode and other.title_id <> {id}) as is_bound_with_others
-    from {access.shelved_links()} link
+    from {access.copy_links()} link
       join {access.volumes()} on volume.barcode = link.barcode
       join {access.libraries()} on library.id = volume.owner_id
     where link.title_id = {id} order by volume.barcode

@@ -8,6 +8,7 @@ import server/verbs { Verbs }
 import ./access { Barcode, Cataloger, LibraryId, Login, TitleId }
 import ./fields { Code, PathCode }
 import ./libraries
+import ./retention
 import ./titles
 
 pub fn add_routes(edit router: http.Router<Login>) {
@@ -16,12 +17,25 @@ pub fn add_routes(edit router: http.Router<Login>) {
   router.change("PUT /volumes/:barcode*/tray", move_to_tray)
 }
 
-pub data Volume is Row { barcode: Barcode, owner_id: LibraryId, tray: Text, withdrawn_at: Moment? }
-
-pub fn find(edit tx: Tx, barcode: Str) -> Volume {
-  code = error.found(PathCode.of(barcode))
-  error.found(tx.one<Volume>("select * from {access.volumes()} where barcode = {code}"))
+pub data Volume is Row {
+  barcode: Barcode,
+  owner_id: LibraryId,
+  tray: Text,
+  withdrawn_at: Moment?,
+  due_at: Moment?,  // Only while it's out.
 }
+
+pub fn look_up(edit tx: Tx, barcode: Str) -> Volume? {
+  code = try PathCode.of(barcode)
+  tx.one<Volume>("""
+    select volume.*, due.due_at
+    from {access.volumes()} left join {access.due_dates()} due on due.barcode = volume.barcode
+    where volume.barcode = {code}
+    """)
+}
+
+// Returns the volume that a request's path names.
+pub fn find(edit tx: Tx, barcode: Str) -> Volume { error.found(look_up(edit tx, barcode)) }
 
 // Like `find`, for a volume that's about to be changed.
 pub fn find_shelved(edit tx: Tx, barcode: Str) -> Volume {
@@ -34,6 +48,10 @@ pub fn already_withdrawn() -> error.Error {
   error.conflict("That volume has been withdrawn.", code: "already_withdrawn")
 }
 
+pub fn on_loan() -> error.Error {
+  error.conflict("That volume is out on loan.", code: "on_loan")
+}
+
 pub data Work is Json, Row { id: TitleId, name: Text, author: Text? }
 
 pub data VolumeView is Json {
@@ -41,6 +59,7 @@ pub data VolumeView is Json {
   owner_id: LibraryId,
   tray: Text,
   withdrawn_at: Moment?,
+  due_at: Moment?,
   titles: List<Work>,
 }
 
@@ -55,6 +74,7 @@ pub fn view(edit tx: Tx, volume: Volume) -> VolumeView {
     owner_id: volume.owner_id,
     tray: volume.tray,
     withdrawn_at: volume.withdrawn_at,
+    due_at: volume.due_at,
     titles: works,
   }
 }
@@ -76,7 +96,7 @@ fn add_volume(cataloger: Cataloger, edit tx: Tx, new: NewVolume) -> Created<Volu
   volume = tx.execute_one<Volume>("""
     insert into {access.volumes_to_shelve(cataloger)} (barcode, owner_id, tray)
     values ({new.barcode}, {new.owner_id}, {new.tray})
-    on conflict (barcode) do nothing returning *
+    on conflict (barcode) do nothing returning *, null::timestamptz as due_at
     """)
     else fail error.conflict("A volume has that barcode already.", code: "barcode_taken")
 
@@ -98,6 +118,17 @@ pub fn title_ids(edit tx: Tx, volume: Volume) -> List<TitleId> {
   tx.all<TitleId>(
     "select title_id from {access.links()} where barcode = {volume.barcode} order by position"
   )
+}
+
+// Returns the works in a volume, each with up to two of its copies on the shelf.
+pub fn works_with_copies(edit tx: Tx, volume: Volume) -> List<retention.Work> {
+  tx.all<retention.Work>("""
+    select link.title_id as id,
+      array(
+        select shelved.barcode from {access.shelved_links()} shelved
+        where shelved.title_id = link.title_id limit 2) as copies
+    from {access.links()} link where link.barcode = {volume.barcode} order by link.position
+    """)
 }
 
 data Move is Json { tray: Code }

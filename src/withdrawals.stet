@@ -89,13 +89,7 @@ fn load_candidate(edit tx: Tx, volume: Volume) -> Candidate {
       and result.works == rows
   }
 
-  works = tx.all<Work>("""
-    select link.title_id as id,
-      array(
-        select shelved.barcode from {access.shelved_links()} shelved
-        where shelved.title_id = link.title_id limit 2) as copies
-    from {access.links()} link where link.barcode = {volume.barcode} order by link.position
-    """)
+  works = volumes.works_with_copies(edit tx, volume)
   Candidate {
     barcode: volume.barcode,
     owner_id: volume.owner_id,
@@ -107,7 +101,7 @@ fn load_candidate(edit tx: Tx, volume: Volume) -> Candidate {
 fn mark_withdrawn(edit tx: Tx, librarian: Librarian, volume: Volume) -> Volume {
   row.required(tx.execute_one<Volume>("""
     update {access.own_volumes(librarian)} set withdrawn_at = now()
-    where barcode = {volume.barcode} returning *
+    where barcode = {volume.barcode} returning *, null::timestamptz as due_at
     """))
 }
 

@@ -76,6 +76,7 @@ test "a volume whose works can't be found is an error, and isn't free to go" {
       owner_id: access.LibraryId(1),
       tray: "T1",
       withdrawn_at: none,
+      due_at: none,
     }
 
     with db.Pool = db.new_pool(), db.Db = test_db.of_scene() {

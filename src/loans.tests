@@ -1,0 +1,103 @@
+import server/scenarios
+import ./helpers {
+  admin, loan_body, new_cataloger, new_holds, new_library, new_title, new_volume, readers_of,
+  refusal, send_loan, send_merge, send_withdrawal, with_server,
+}
+
+with scenarios
+
+test "a volume goes to the first in line for 28 days, even if it's the last copy" {
+  with_server(() => {
+    (north, south) = (new_library("North"), new_library("South"))
+    a = new_title(north, "A")
+    new_volume("v1", north, [a])
+    new_holds(south, a, ["bo", "ann"])
+
+    reply = new_cataloger().post("/titles/{a}/loans", loan_body("v1"))
+    (lent_at, due_at) = (reply.text_at("lent_at"), reply.text_at("due_at"))
+    expect reply.status() == 201
+    expect reply.body
+      == `{"id":1,"barcode":"v1","title_id":1,"library_id":2,"reader":"bo",`
+        + "\"lent_at\":\"{lent_at}\",\"due_at\":\"{due_at}\",\"served_hold_ids\":[1]}"
+    expect lent_at.starts_with("2027-03-01T09:")
+    expect due_at == lent_at.replace("03-01", "03-29")
+    expect readers_of(a) == ["ann"]
+  })
+}
+
+test "a loan ends its reader's holds on each of the volume's works, and no others" {
+  with_server(() => {
+    (north, south) = (new_library("North"), new_library("South"))
+    (a, b, c) = (new_title(north, "A"), new_title(north, "B"), new_title(north, "C"))
+    new_volume("bound", north, [a, b])
+    new_volume("spare", north, [b])
+    new_holds(south, b, ["ann"])
+    for title in [b, c, a] { new_holds(north, title, ["ann", "Ann"]) }
+
+    expect send_loan(a, "bound").json_at("served_hold_ids") == "[2,6]"
+    expect readers_of(a) == ["Ann"] and readers_of(c) == ["ann", "Ann"]
+    expect readers_of(b) == ["ann", "Ann"]
+    expect admin().get("/titles/{b}").int_at("line.0.library_id") == south.id
+  })
+}
+
+test "a loan's refusals come in order, and change nothing" {
+  with_server(() => {
+    north = new_library("North")
+    (a, b, c) = (new_title(north, "A"), new_title(north, "B"), new_title(north, "C"))
+    for barcode in ["gone", "out", "last"] { new_volume(barcode, north, [a, b]) }
+    _ = send_withdrawal(north, "gone")
+    new_holds(north, b, ["ann", "bo"])
+    expect send_loan(b, "out").status() == 201
+
+    expect north.desk.post("/titles/9/loans", loan_body("X9")).status() == 403
+    expect send_loan(9, "X9").status() == 404
+    for barcode in ["X9", "LAST", "", "no such\u{0}thing"] {
+      expect refusal(send_loan(c, barcode)) == "422 unknown_volume"
+    }
+
+    expect refusal(send_loan(c, "gone")) == "409 already_withdrawn"
+    expect refusal(send_loan(c, "out")) == "409 on_loan"
+    expect refusal(send_loan(c, "last")) == "409 not_linked"
+    expect refusal(send_loan(a, "last")) == "409 nobody_waiting"
+
+    // Neither the copy that's out nor the withdrawn one is a spare for bo.
+    new_holds(north, a, ["cy"])
+    expect refusal(send_loan(a, "last")) == "409 earlier_reader"
+    expect readers_of(a) == ["cy"] and readers_of(b) == ["bo"]
+    expect send_loan(b, "last").text_at("reader") == "bo"
+  })
+}
+
+test "a merged title's id stands for the survivor in a loan" {
+  with_server(() => {
+    north = new_library("North")
+    (a, b) = (new_title(north, "A"), new_title(north, "B"))
+    new_volume("v1", north, [b])
+    new_holds(north, a, ["ann"])
+    _ = send_merge(a, b)
+    expect send_loan(b, "v1").int_at("title_id") == a
+  })
+}
+
+test "whatever fails, a loan is whole or not made, and its retry gets the same reply" {
+  set_time_limit(5m)
+  with_server(() => {
+    north = new_library("North")
+    (a, b) = (new_title(north, "A"), new_title(north, "B"))
+    new_volume("v1", north, [a, b])
+    for title in [a, b] { new_holds(north, title, ["ann", "bo"]) }
+
+    cataloger = new_cataloger().with_header("idempotency-key", "k")
+    _ = simulate(() => cataloger.post("/titles/{a}/loans", loan_body("v1")))
+    is_lent = admin().get("/volumes/v1").body.contains("due_at")
+    for title in [a, b] {
+      expect readers_of(title) == if is_lent { ["bo"] } else { ["ann", "bo"] }
+    }
+
+    retry = cataloger.post("/titles/{a}/loans", loan_body("v1"))
+    expect retry.text_at("reader") == "ann" and retry.json_at("served_hold_ids") == "[1,3]"
+    expect cataloger.post("/titles/{a}/loans", loan_body("v1")).body == retry.body
+    expect readers_of(a) == ["bo"] and readers_of(b) == ["bo"]
+  })
+}
