@@ -132,3 +132,5 @@ pub fn loan_body(barcode: Str) -> Text { json.object().put("barcode", barcode).f
 pub fn send_loan(title_id: Int, barcode: Str) -> Reply {
   admin().post("/titles/{title_id}/loans", loan_body(barcode))
 }
+
+pub fn send_return(barcode: Str) -> Reply { admin().post("/volumes/{barcode}/return", "") }

@@ -1,10 +1,10 @@
-// The depot's staff lend volumes to the readers in line.
+// The depot's staff lend volumes to the readers in line, and take them back.
 import error
 import format { Flat }
 import json { Json }
 import sql { Row }
 import server/db { Tx }
-import server/http { Created }
+import server/http { Created, WithSlashes }
 import server/row
 import server/row_ids
 import server/verbs { Verbs }
@@ -12,9 +12,12 @@ import ./access { Barcode, Cataloger, HoldId, LibraryId, LoanId, Login, TitleId 
 import ./lending { Offer, Refusal, Request }
 import ./lines { Hold }
 import ./titles
-import ./volumes { Volume }
+import ./volumes { Volume, VolumeView }
 
-pub fn add_routes(edit router: http.Router<Login>) { router.change("POST /titles/:id/loans", lend) }
+pub fn add_routes(edit router: http.Router<Login>) {
+  router.change("POST /titles/:id/loans", lend)
+  router.change("POST /volumes/:barcode*/return", take_back)
+}
 
 const loan_period = 28 * 24h
 
@@ -100,4 +103,17 @@ fn error_for(reason: Refusal) -> error.Error {
     :earlier_reader =>
       error.conflict("An earlier reader needs another work in that volume.", code: "earlier_reader")
   }
+}
+
+fn take_back(cataloger: Cataloger, edit tx: Tx, barcode: WithSlashes) -> VolumeView {
+  volume = volumes.find(edit tx, barcode.text)
+  if volume.due_at is none {
+    fail error.conflict("That volume isn't out.", code: "not_on_loan")
+  }
+
+  tx.must_change("""
+    update {access.loans_to_edit(cataloger)} set returned_at = now()
+    where barcode = {volume.barcode} and returned_at is null
+    """)
+  volumes.view(edit tx, Volume { ..volume, due_at: none })
 }

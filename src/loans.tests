@@ -1,7 +1,7 @@
 import server/scenarios
 import ./helpers {
   admin, loan_body, new_cataloger, new_holds, new_library, new_title, new_volume, readers_of,
-  refusal, send_loan, send_merge, send_withdrawal, with_server,
+  refusal, send_loan, send_merge, send_return, send_withdrawal, with_server,
 }
 
 with scenarios
@@ -99,5 +99,51 @@ test "whatever fails, a loan is whole or not made, and its retry gets the same r
     expect retry.text_at("reader") == "ann" and retry.json_at("served_hold_ids") == "[1,3]"
     expect cataloger.post("/titles/{a}/loans", loan_body("v1")).body == retry.body
     expect readers_of(a) == ["bo"] and readers_of(b) == ["bo"]
+  })
+}
+
+test "a volume that's out is still a copy, and shows when it's due but not who has it" {
+  with_server(() => {
+    (north, south) = (new_library("North"), new_library("South"))
+    a = new_title(north, "A")
+    for barcode in ["v1", "v2"] { new_volume(barcode, north, [a]) }
+    new_holds(south, a, ["bo"])
+    due_at = send_loan(a, "v1").json_at("due_at")
+
+    for client in [north.desk, south.desk, admin()] {
+      expect client.get("/volumes/v1").body
+        == `{"barcode":"v1","owner_id":1,"tray":"T1","due_at":`
+          + due_at
+          + `,"titles":[{"id":1,"name":"A"}]}`
+
+      view = client.get("/titles/{a}")
+      expect view.json_at("copies.0")
+        == `{"barcode":"v1","owner_id":1,"owner":"North","tray":"T1","is_bound_with_others":false,`
+          + "\"due_at\":{due_at}}"
+      expect not view.json_at("copies.1").contains("due_at")
+    }
+  })
+}
+
+test "a return restores no hold and lends to nobody, and the volume can go out again" {
+  with_server(() => {
+    north = new_library("North")
+    a = new_title(north, "A")
+    new_volume("v/1", north, [a])
+    new_holds(north, a, ["ann", "bo"])
+    shelved = admin().get("/volumes/v%2F1").body
+    expect refusal(send_return("v%2F1")) == "409 not_on_loan"
+    expect send_return("v2").status() == 404
+
+    for waiting in ["bo", "ann", "bo"] {
+      borrower = send_loan(a, "v/1").text_at("reader")
+      expect north.desk.post("/volumes/v%2F1/return", "").status() == 403
+      expect send_return("v%2F1").body == shelved
+      expect refusal(send_return("v%2F1")) == "409 not_on_loan"
+      expect admin().get("/volumes/v%2F1").body == shelved
+      expect not admin().get("/titles/{a}").body.contains("due_at")
+      expect readers_of(a) == [waiting]
+      new_holds(north, a, [borrower])
+    }
   })
 }

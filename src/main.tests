@@ -116,6 +116,7 @@ fn set_up_library(name: Str) -> Customer {
       "POST /volumes",
       "PUT /volumes/*",
       "POST /volumes/:barcode*/relink",
+      "POST /volumes/:barcode*/return",
     ],
     never_changes: [
       (desk, "select * from volume where owner_id <> {library.id}"),

@@ -10,12 +10,13 @@ import ./titles { Record }
 
 pub fn add_routes(edit router: http.Router<Login>) { router.query("GET /titles/:id", show_title) }
 
-data ShelvedCopy is Json, Row {
+data CopyView is Json, Row {
   barcode: Barcode,
   owner_id: LibraryId,
   owner: Text,
   tray: Text,
   is_bound_with_others: Bool,
+  due_at: Moment?,  // Only while it's out.
 }
 
 data TitleView is Json {
@@ -23,7 +24,7 @@ data TitleView is Json {
   name: Text,
   author: Text?,
   records: List<Record>,
-  copies: List<ShelvedCopy>,
+  copies: List<CopyView>,
   line: List<Place>,
 }
 
@@ -59,15 +60,16 @@ fn show_title(member: Member, edit tx: Tx, id: TitleId) -> TitleView {
   }
 }
 
-fn copies_of(edit tx: Tx, id: TitleId) -> List<ShelvedCopy> {
-  tx.all<ShelvedCopy>("""
-    select volume.barcode, volume.owner_id, library.name as owner, volume.tray,
+fn copies_of(edit tx: Tx, id: TitleId) -> List<CopyView> {
+  tx.all<CopyView>("""
+    select volume.barcode, volume.owner_id, library.name as owner, volume.tray, due.due_at,
       exists (
         select 1 from {access.links()} other
         where other.barcode = volume.barcode and other.title_id <> {id}) as is_bound_with_others
     from {access.copy_links()} link
       join {access.volumes()} on volume.barcode = link.barcode
       join {access.libraries()} on library.id = volume.owner_id
+      left join {access.due_dates()} due on due.barcode = volume.barcode
     where link.title_id = {id} order by volume.barcode
     """)
 }
