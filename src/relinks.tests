@@ -1,7 +1,7 @@
 import server/scenarios
 import ./helpers {
-  copies_of, new_library, new_title, new_volume, refusal, send_contents, send_relink, with_server,
-  works_in,
+  admin, copies_of, new_holds, new_library, new_title, new_volume, refusal, send_contents,
+  send_loan, send_relink, send_return, with_server, works_in,
 }
 
 with scenarios
@@ -64,5 +64,27 @@ test "a correction that's refused changes nothing" {
     expect north.desk.post("/volumes/v1/relink", `{"from_title_id":1,"to_title_id":2}`).status()
       == 403
     expect works_in("v1") == ["Emma"]
+  })
+}
+
+test "a volume that's out keeps its works and is still their copy, but can change trays" {
+  with_server(() => {
+    north = new_library("North")
+    (emma, kim) = (new_title(north, "Emma"), new_title(north, "Kim"))
+    for barcode in ["v1", "v2"] { new_volume(barcode, north, [emma]) }
+    new_holds(north, emma, ["ann"])
+    due_at = send_loan(emma, "v1").text_at("due_at")
+
+    for reply in [send_relink("v1", emma, kim), send_contents("v1", [emma, kim])] {
+      expect refusal(reply) == "409 on_loan"
+    }
+
+    moved = admin().put("/volumes/v1/tray", `{"tray":"T2"}`)
+    expect moved.text_at("tray") == "T2" and moved.text_at("due_at") == due_at
+    expect works_in("v1") == ["Emma"]
+    expect send_relink("v2", emma, kim).json_at("left_without_copies") == "[]"
+
+    _ = send_return("v1")
+    expect send_relink("v1", emma, kim).json_at("left_without_copies") == "[{emma}]"
   })
 }

@@ -10,12 +10,18 @@ pub data Work is Row { id: TitleId, copies: List<Barcode> }
 pub type Works = List<Work> where not it.is_empty()
 
 // A volume that a library might withdraw, and all of the works that are bound in it.
-pub data Candidate { barcode: Barcode, owner_id: LibraryId, is_withdrawn: Bool, works: Works }
+pub data Candidate {
+  barcode: Barcode,
+  owner_id: LibraryId,
+  is_withdrawn: Bool,
+  is_on_loan: Bool,
+  works: Works,
+}
 
-pub type Refusal = not_owner | already_withdrawn | last_copy
+pub type Refusal = not_owner | already_withdrawn | on_loan | last_copy
 pub Refusal is Json
 
-// Returns the works that the depot would lose with this volume.
+// Returns the works in this volume that have no other copy on the shelf.
 pub fn Candidate.last_copy_of(self) -> List<TitleId> {
   claim every id: TitleId {
     result.has(id) == any work in @works { work.id == id and @is_last_copy_of(work) }
@@ -34,6 +40,7 @@ pub fn Candidate.refusal(self, library_id: LibraryId) -> Refusal? {
   claim (result is none)
     == (library_id == @owner_id
       and not @is_withdrawn
+      and not @is_on_loan
       and every work in @works { not @is_last_copy_of(work) })
 
   // A refusal gives a reason that's true.
@@ -41,9 +48,13 @@ pub fn Candidate.refusal(self, library_id: LibraryId) -> Refusal? {
     match reason {
       :not_owner => library_id != @owner_id
       :already_withdrawn => @is_withdrawn
+      :on_loan => @is_on_loan
       :last_copy => any work in @works { @is_last_copy_of(work) }
     }
   }
+
+  // The library is told that its volume is out, whether or not that's a last copy too.
+  claim if library_id == @owner_id and not @is_withdrawn and @is_on_loan { result == :on_loan }
 
   // Once the volume has gone, each of its works can still be read.
   claim if result is none {
@@ -61,6 +72,7 @@ pub fn Candidate.refusal(self, library_id: LibraryId) -> Refusal? {
 
   if library_id != @owner_id { return :not_owner }
   if @is_withdrawn { return :already_withdrawn }
+  if @is_on_loan { return :on_loan }
   if not @last_copy_of().is_empty() { return :last_copy }
   none
 }

@@ -38,9 +38,16 @@ pub fn look_up(edit tx: Tx, barcode: Str) -> Volume? {
 pub fn find(edit tx: Tx, barcode: Str) -> Volume { error.found(look_up(edit tx, barcode)) }
 
 // Like `find`, for a volume that's about to be changed.
-pub fn find_shelved(edit tx: Tx, barcode: Str) -> Volume {
+fn find_kept(edit tx: Tx, barcode: Str) -> Volume {
   volume = find(edit tx, barcode)
   if volume.withdrawn_at is not none { fail already_withdrawn() }
+  volume
+}
+
+// Like `find_kept`, for a change that has to wait until the volume is back.
+pub fn find_shelved(edit tx: Tx, barcode: Str) -> Volume {
+  volume = find_kept(edit tx, barcode)
+  if volume.due_at is not none { fail on_loan() }
   volume
 }
 
@@ -134,7 +141,7 @@ pub fn works_with_copies(edit tx: Tx, volume: Volume) -> List<retention.Work> {
 data Move is Json { tray: Code }
 
 fn move_to_tray(cataloger: Cataloger, edit tx: Tx, barcode: WithSlashes, move: Move) -> VolumeView {
-  volume = find_shelved(edit tx, barcode.text)
+  volume = find_kept(edit tx, barcode.text)
   tx.must_change("""
     update {access.volumes_to_shelve(cataloger)} set tray = {move.tray}
     where barcode = {volume.barcode}

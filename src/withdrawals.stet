@@ -31,7 +31,7 @@ fn check_withdrawal(member: Member, edit tx: Tx, barcode: WithSlashes) -> Verdic
   claim if succeeds { is_answer(result.reason, barcode.text, member.library_id) }
   claim if succeeds { result.is_allowed == (result.reason is none) }
 
-  // It lists the works that the depot would lose with this volume.
+  // It lists the works that have no other copy on the shelf.
   claim if succeeds {
     last load_candidate returned found and result.last_copy_of == found.last_copy_of()
   }
@@ -85,6 +85,7 @@ fn load_candidate(edit tx: Tx, volume: Volume) -> Candidate {
     result.barcode == volume.barcode
       and result.owner_id == volume.owner_id
       and result.is_withdrawn == (volume.withdrawn_at is not none)
+      and result.is_on_loan == (volume.due_at is not none)
       and last Tx.all<Work> returned rows
       and result.works == rows
   }
@@ -94,6 +95,7 @@ fn load_candidate(edit tx: Tx, volume: Volume) -> Candidate {
     barcode: volume.barcode,
     owner_id: volume.owner_id,
     is_withdrawn: volume.withdrawn_at is not none,
+    is_on_loan: volume.due_at is not none,
     works: Works.of(works) else fail error.other("no works were found in a volume"),
   }
 }
@@ -111,7 +113,8 @@ fn error_for(reason: Refusal) -> error.Error {
   match reason {
     :not_owner => error.new(403, "Only its owner may withdraw a volume.", code: "not_owner")
     :already_withdrawn => volumes.already_withdrawn()
+    :on_loan => volumes.on_loan()
     :last_copy =>
-      error.conflict("That volume holds the depot's last copy of a work.", code: "last_copy")
+      error.conflict("That volume holds the last copy on the shelf of a work.", code: "last_copy")
   }
 }

@@ -2,8 +2,9 @@ import tasks
 import server/scenarios
 import server/test_db
 import ./helpers {
-  admin, copies_of, new_library, new_title, new_volume, refusal, send_contents, send_merge,
-  send_relink, send_withdrawal, volume_body, with_server, works_in,
+  admin, copies_of, new_holds, new_library, new_title, new_volume, refusal, send_contents,
+  send_loan, send_merge, send_relink, send_return, send_withdrawal, volume_body, with_server,
+  works_in,
 }
 
 with scenarios
@@ -148,5 +149,31 @@ test "a withdrawal and a relink of the other copy can't each miss the other" {
     } else {
       expect refusal(withdrawal) == "409 last_copy" and copies_of(emma) == ["v1"]
     }
+  })
+}
+
+test "a volume that's out can't be withdrawn, and is no spare until it's back" {
+  with_server(() => {
+    (north, south) = (new_library("North"), new_library("South"))
+    emma = new_title(north, "Emma")
+    for barcode in ["v1", "v2"] { new_volume(barcode, north, [emma]) }
+    new_holds(south, emma, ["ann", "bo"])
+    _ = send_loan(emma, "v1")
+
+    expect refusal(send_withdrawal(south, "v1")) == "403 not_owner"
+    expect refusal(send_withdrawal(north, "v1")) == "409 on_loan"
+    expect north.desk.get("/volumes/v1/withdrawal").body
+      == `{"is_allowed":false,"reason":"on_loan","last_copy_of":[]}`
+    expect refusal(send_withdrawal(north, "v2")) == "409 last_copy"
+
+    _ = send_loan(emma, "v2")
+    expect north.desk.get("/volumes/v1/withdrawal").body
+      == `{"is_allowed":false,"reason":"on_loan","last_copy_of":[1]}`
+
+    _ = send_return("v1")
+    expect refusal(send_withdrawal(north, "v1")) == "409 last_copy"
+    _ = send_return("v2")
+    expect send_withdrawal(north, "v1").status() == 200
+    expect refusal(send_return("v1")) == "409 not_on_loan"
   })
 }
