@@ -247,4 +247,10 @@ pub fn due_dates() -> sql.Rows<DueDate> {
   "select barcode, due_at from {Loans.rows()} where returned_at is null"
 }
 
+// The loans that aren't returned. A librarian gets only those of their own library's readers.
+pub fn open_loans(member: Member) -> sql.Rows<Loans> {
+  open = Loans.rows().read_only().where("returned_at is null")
+  if member.library_id is some(own) { open.where("library_id = {own}") } else { open }
+}
+
 pub fn loans_to_edit(_: Cataloger) -> sql.Writable<Loans, sql.Everyone> { Loans.rows() }

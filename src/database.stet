@@ -185,5 +185,14 @@ pub Migrations is db.Schema {
         """,
     ),
     db_rules.drop("reader_stays_in_line"),
+
+    // Returned loans pile up, and the lists mustn't have to read past them.
+    db.step(
+      "index_open_loans",
+      """
+        create index open_loans on loan (id) where returned_at is null;
+        create index open_loans_by_library on loan (library_id, id) where returned_at is null
+        """,
+    ),
   ]
 }

@@ -3,12 +3,13 @@ import error
 import format { Flat }
 import json { Json }
 import sql { Row }
-import server/db { Tx }
+import server/db { Page, Tx }
 import server/http { Created, WithSlashes }
 import server/row
 import server/row_ids
 import server/verbs { Verbs }
-import ./access { Barcode, Cataloger, HoldId, LibraryId, LoanId, Login, TitleId }
+import ./access { Barcode, Cataloger, HoldId, LibraryId, LoanId, Login, Member, TitleId }
+import ./fields { Paging }
 import ./lending { Offer, Refusal, Request }
 import ./lines { Hold }
 import ./titles
@@ -17,6 +18,7 @@ import ./volumes { Volume, VolumeView }
 pub fn add_routes(edit router: http.Router<Login>) {
   router.change("POST /titles/:id/loans", lend)
   router.change("POST /volumes/:barcode*/return", take_back)
+  router.query("GET /loans", list_loans)
 }
 
 const loan_period = 28 * 24h
@@ -116,4 +118,14 @@ fn take_back(cataloger: Cataloger, edit tx: Tx, barcode: WithSlashes) -> VolumeV
     where barcode = {volume.barcode} and returned_at is null
     """)
   volumes.view(edit tx, Volume { ..volume, due_at: none })
+}
+
+// A merge writes to no loan. Its title is looked up here, like any other id from before a merge.
+fn list_loans(member: Member, edit tx: Tx, paging: Paging) -> Page<Loan> {
+  loans: sql.Rows<Loan> = """
+    select loan.id, loan.barcode, coalesce(title.merged_into, title.id) as title_id,
+      loan.library_id, loan.reader, loan.lent_at, loan.due_at
+    from {access.open_loans(member)} join {access.titles()} on title.id = loan.title_id
+    """
+  tx.page<Loan>(loans, "id", paging.page())
 }

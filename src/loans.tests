@@ -1,7 +1,7 @@
 import server/scenarios
 import ./helpers {
-  admin, loan_body, new_cataloger, new_holds, new_library, new_title, new_volume, readers_of,
-  refusal, send_loan, send_merge, send_return, send_withdrawal, with_server,
+  admin, column, loan_body, new_cataloger, new_holds, new_library, new_title, new_volume,
+  readers_of, refusal, send_loan, send_merge, send_return, send_withdrawal, with_server,
 }
 
 with scenarios
@@ -145,5 +145,49 @@ test "a return restores no hold and lends to nobody, and the volume can go out a
       expect readers_of(a) == [waiting]
       new_holds(north, a, [borrower])
     }
+  })
+}
+
+test "a librarian lists their own readers' loans, whoever owns the volumes, and staff list all" {
+  with_server(() => {
+    (north, south) = (new_library("North"), new_library("South"))
+    a = new_title(north, "A")
+    var lent = List<Text>()
+    for (barcode, borrower) in [("v4", south), ("v3", north), ("v2", south), ("v1", south)] {
+      new_volume(barcode, north, [a])
+      new_holds(borrower, a, ["ann"])
+      lent.push(send_loan(a, barcode).body)
+    }
+
+    _ = send_return("v2")
+    expect column(north.desk.get("/loans"), "items", "barcode") == ["v3"]
+    expect column(south.desk.get("/loans"), "items", "barcode") == ["v4", "v1"]
+
+    all = new_cataloger().get("/loans")
+    expect column(all, "items", "barcode") == ["v4", "v3", "v1"]
+    expect all.json_at("items.0") == lent[0].replace(`,"served_hold_ids":[1]`, "")
+
+    // A place in the staff's list opens none of it to a librarian.
+    next = admin().get("/loans?limit=1").text_at("next")
+    expect column(admin().get("/loans?after={next}"), "items", "barcode") == ["v3", "v1"]
+    expect column(north.desk.get("/loans?after={next}"), "items", "barcode") == ["v3"]
+  })
+}
+
+test "a loan follows its title through merges, and costs its reader no place" {
+  with_server(() => {
+    north = new_library("North")
+    (a, b, c) = (new_title(north, "A"), new_title(north, "B"), new_title(north, "C"))
+    new_volume("v1", north, [a])
+    new_holds(north, a, ["ann"])
+    _ = send_loan(a, "v1")
+    new_holds(north, b, ["ann", "bo"])
+    new_holds(north, a, ["ann"])
+
+    expect send_merge(b, a).json_at("dropped_hold_ids") == "[4]"
+    expect send_merge(c, b).json_at("dropped_hold_ids") == "[]"
+    expect column(north.desk.get("/loans"), "items", "title_id") == ["{c}"]
+    expect readers_of(c) == ["ann", "bo"]
+    expect send_return("v1").status() == 200
   })
 }

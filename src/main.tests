@@ -64,6 +64,29 @@ test "no route tells a librarian which code another library's reader has" {
   })
 }
 
+// The same, once South's reader has borrowed one of North's volumes.
+test "no route tells a librarian which code another library's borrower has" {
+  set_time_limit(5m)
+  two_worlds.run(with_server, worlds => {
+    (north, south) = (new_library("North"), new_library("South"))
+    (a, b) = (new_title(north, "A"), new_title(south, "B"))
+    for barcode in ["v1", "v2", "v3"] { new_volume(barcode, north, [a, b]) }
+    _ = worlds.secretly_either(
+      owner: south.desk,
+      outsiders: [north.desk],
+      () => send_hold(south, b, "ann"),
+      () => send_hold(south, b, "bo"),
+    )
+    new_holds(north, a, ["ann", "cy"])
+    expect send_loan(b, "v1").status() == 201
+    expect send_loan(a, "v2").status() == 201
+
+    _ = north.desk.delete("/titles/{b}/holds/bo")
+    _ = send_hold(north, b, "bo")
+    _ = send_withdrawal(north, "v1")
+  })
+}
+
 // This tries every route that a librarian could, including any that are added later.
 test "no route lets a library change another's volumes, readers or records" {
   set_time_limit(5m)
@@ -99,7 +122,7 @@ fn set_up_library(name: Str) -> Customer {
   for at in 0..3 { _ = send_loan(lent, "{name}-lent-{at}") }
 
   _ = new_title(library, "{name}-second")
-  for list in ["/libraries", "/titles"] {
+  for list in ["/libraries", "/titles", "/loans"] {
     _ = library.desk.get("{list}?after={library.desk.get("{list}?limit=1").text_at("next")}")
   }
 
