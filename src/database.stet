@@ -194,5 +194,53 @@ pub Migrations is db.Schema {
         create index open_loans_by_library on loan (library_id, id) where returned_at is null
         """,
     ),
+    db_rules.always(
+      "withdrawn_volume_is_not_out",
+      "volume",
+      """
+        withdrawn_at is null or not exists (
+          select 1 from loan where loan.barcode = volume.barcode and loan.returned_at is null)
+        """,
+    ),
+
+    // last_copy_stays takes a copy that's out for a spare, and this doesn't.
+    db_rules.on_update(
+      "spare_is_on_the_shelf",
+      "volume",
+      """
+        new.withdrawn_at is null or old.withdrawn_at is not null or not exists (
+          select 1 from volume_title link
+          where link.barcode = new.barcode and not exists (
+            select 1 from volume_title other join volume spare on spare.barcode = other.barcode
+            where other.title_id = link.title_id and spare.withdrawn_at is null and not exists (
+              select 1 from loan where loan.barcode = spare.barcode and loan.returned_at is null)))
+        """,
+    ),
+    db_rules.on_insert(
+      "loan_ends_its_holds",
+      "loan",
+      """
+        not exists (
+          select 1 from volume_title link join hold on hold.title_id = link.title_id
+          where link.barcode = new.barcode
+            and hold.library_id = new.library_id and hold.reader = new.reader)
+        """,
+    ),
+
+    // By the commit, this volume is off the shelf, and any hold that's left is another reader's.
+    db_rules.on_insert(
+      "loan_is_in_turn",
+      "loan",
+      """
+        not exists (
+          select 1 from volume_title link join hold on hold.title_id = link.title_id
+          where link.barcode = new.barcode and hold.id < new.hold_id and (
+            link.title_id = new.title_id or not exists (
+              select 1 from volume_title other join volume spare on spare.barcode = other.barcode
+              where other.title_id = link.title_id and spare.withdrawn_at is null and not exists (
+                select 1 from loan lent
+                where lent.barcode = spare.barcode and lent.returned_at is null))))
+        """,
+    ),
   ]
 }

@@ -3,7 +3,7 @@ import sql
 import server/scenarios
 import server/test_db
 import ./helpers {
-  new_holds, new_library, new_title, new_volume, readers_of, send_merge, send_withdrawal,
+  new_holds, new_library, new_title, new_volume, readers_of, send_loan, send_merge, send_withdrawal,
   with_server,
 }
 
@@ -143,5 +143,71 @@ test "a merge may only drop a hold whose reader keeps an earlier place in that l
 
     expect outcome_of_merge("delete from hold where id in (4, 5)") == "it ran"
     expect readers_of(a) == ["ann", "bo", "cy", "ann"]
+  })
+}
+
+test "a volume is out to one reader at most, is never withdrawn then, and is no spare" {
+  with_server(() => {
+    north = new_library("North")
+    a = new_title(north, "A")
+    for barcode in ["out", "gone", "last"] { new_volume(barcode, north, [a]) }
+    new_holds(north, a, ["ann"])
+    _ = send_withdrawal(north, "gone")
+    _ = send_loan(a, "out")
+
+    second_loan: Sql = """
+      insert into loan (barcode, title_id, hold_id, library_id, reader, due_at)
+      values ('out', 1, 2, 1, 'bo', now())
+      """
+    writes: List<(Sql, Str)> = [
+      (second_loan, "it already exists"),  // The key one_loan_at_a_time.
+      ("update loan set barcode = 'gone'", "withdrawn_volume_is_not_out"),
+      (
+        "update volume set withdrawn_at = now() where barcode = 'out'",
+        "withdrawn_volume_is_not_out",
+      ),
+      ("update volume set withdrawn_at = now() where barcode = 'last'", "spare_is_on_the_shelf"),
+    ]
+    for (statement, rule) in writes { expect outcome_of([statement]).contains(rule) }
+
+    expect outcome_of(["update loan set returned_at = now()", second_loan]) == "it ran"
+  })
+}
+
+// Lends the volume "bound" for one hold, and ends the holds in `served`.
+fn outcome_of_loan(hold_id: Int, served: [Int]) -> Text {
+  outcome_of([
+    """
+      insert into loan (id, barcode, title_id, hold_id, library_id, reader, due_at)
+      select 1, 'bound', title_id, id, library_id, reader, now() from hold where id = {hold_id}
+      """,
+    "update hold set served_by = 1 where id = any({served})",
+    "delete from hold where id = any({served})",
+  ])
+}
+
+test "a loan has to be in turn, and to end exactly its reader's holds on the volume's works" {
+  with_server(() => {
+    (north, south) = (new_library("North"), new_library("South"))
+    (a, b, other) = (new_title(north, "A"), new_title(north, "B"), new_title(north, "C"))
+    new_volume("bound", north, [a, b])
+    new_volume("spare", north, [a])
+    new_holds(north, b, ["ann"])        // Hold 1
+    new_holds(north, a, ["bo", "ann"])  // 2 and 3
+    new_holds(south, a, ["ann"])        // 4
+    new_holds(north, other, ["ann"])    // 5
+
+    expect outcome_of_loan(3, [1, 3]).contains("loan_is_in_turn")  // Ahead of bo
+    expect outcome_of_loan(2, [2]).contains("loan_is_in_turn")     // With ann's only copy of B
+    expect outcome_of_loan(1, [1]).contains("loan_ends_its_holds")
+    for stray in [2, 4, 5] {
+      expect outcome_of_loan(1, [1, 3, stray]).contains("reader_stays_in_line")
+    }
+
+    expect outcome_of_loan(1, [1, 3]) == "it ran"
+
+    // A loan is no reason to drop a hold that it didn't serve.
+    new_holds(north, b, ["ann"])
+    expect outcome_of(["delete from hold where id = 6"]).contains("reader_stays_in_line")
   })
 }

@@ -2,6 +2,7 @@ import server/scenarios
 import ./helpers {
   admin, column, loan_body, new_cataloger, new_holds, new_library, new_title, new_volume,
   readers_of, refusal, send_loan, send_merge, send_return, send_withdrawal, with_server,
+  with_upgraded_server,
 }
 
 with scenarios
@@ -189,5 +190,21 @@ test "a loan follows its title through merges, and costs its reader no place" {
     expect column(north.desk.get("/loans"), "items", "title_id") == ["{c}"]
     expect readers_of(c) == ["ann", "bo"]
     expect send_return("v1").status() == 200
+  })
+}
+
+test "a volume and a line from an older build can be lent" {
+  rows: List<Sql> = [
+    "insert into library (name) values ('North')",
+    "insert into title (library_id, record_number, name, search_text) values (1, 'A', 'A', 'a')",
+    """
+      with added as (insert into volume (barcode, owner_id, tray) values ('v1', 1, 'T1'))
+      insert into volume_title values ('v1', 1, 0)
+      """,
+    "insert into hold (title_id, library_id, reader) values (1, 1, 'bo'), (1, 1, 'ann')",
+  ]
+  with_upgraded_server(20, rows, () => {
+    expect send_loan(1, "v1").text_at("reader") == "bo"
+    expect readers_of(1) == ["ann"]
   })
 }
