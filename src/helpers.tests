@@ -134,3 +134,10 @@ pub fn send_loan(title_id: Int, barcode: Str) -> Reply {
 }
 
 pub fn send_return(barcode: Str) -> Reply { admin().post("/volumes/{barcode}/return", "") }
+
+// Each pull's title and copy, as in "Emma v1".
+pub fn pulls() -> List<Text> {
+  reply = admin().get("/pulls")
+  (names, barcodes) = (column(reply, "items", "name"), column(reply, "items", "barcode"))
+  List.filled_by(names.size, at => "{names[at]} {barcodes[at]}")
+}

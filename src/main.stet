@@ -17,6 +17,7 @@ import ./withdrawals
 import ./merges
 import ./holds
 import ./loans
+import ./pulls
 import ./relinks
 import ./title_view
 import ./volumes
@@ -52,6 +53,7 @@ fn add_routes(edit router: http.Router<Login>) {
   merges.add_routes(edit router)
   withdrawals.add_routes(edit router)
   loans.add_routes(edit router)
+  pulls.add_routes(edit router)
   router.health("/healthz", () => true)
 }
 

@@ -132,6 +132,7 @@ fn set_up_library(name: Str) -> Customer {
     staff: [admin(), new_cataloger()],
     staff_only: [
       "/accounts/*",
+      "GET /pulls",
       "POST /libraries",
       "PUT /libraries/:id/name",
       "POST /titles/:id/merge",
