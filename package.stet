@@ -13,4 +13,4 @@ limits src/main.stet
   only src/volumes may use src/access.volumes_to_shelve
   only src/withdrawals may use src/access.own_volumes
   only src/merges may use src/access.titles_to_merge, src/access.holds_to_merge
-  only src/loans may use src/access.holds_to_serve, src/access.loans_to_edit
+  only src/loans may use src/access.volumes_to_lend, src/access.holds_to_serve, src/access.loans_to_edit

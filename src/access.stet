@@ -173,6 +173,8 @@ pub fn volumes() -> sql.Rows<Volumes> { Volumes.rows().read_only() }
 
 pub fn volumes_to_shelve(_: Cataloger) -> sql.Writable<Volumes, sql.Everyone> { Volumes.rows() }
 
+pub fn volumes_to_lend(_: Cataloger) -> sql.Writable<Volumes, sql.Everyone> { Volumes.rows() }
+
 pub fn own_volumes(librarian: Librarian) -> sql.Writable<Volumes, sql.Everyone> {
   Volumes.rows().restrict_to("owner_id = {librarian.library_id}")
 }
@@ -192,8 +194,11 @@ pub fn copy_links() -> sql.Rows<Links> {
 
 // The copies that are on the shelf. One that's out may never come back, so it's no spare.
 pub fn shelved_links() -> sql.Rows<Links> {
-  copy_links()
-    .where("not exists (select 1 from {due_dates()} due where due.barcode = volume_title.barcode)")
+  links().where("""
+    barcode in (
+      select volume.barcode from {volumes()}
+      where volume.withdrawn_at is null and volume.due_at is null)
+    """)
 }
 
 pub fn links_to_edit(_: Cataloger) -> sql.Writable<Links, sql.Everyone> { Links.rows() }
@@ -238,13 +243,6 @@ Loans is tables.Shared {
 pub Loans is row_ids.Table {
   Key = Int
   fn column() -> row_ids.Column { Loans.whole().ids_in("id") }
-}
-
-pub data DueDate is Row { barcode: Barcode, due_at: Moment }
-
-// The volumes that are out. Anyone may know this, since it says nothing about who has them.
-pub fn due_dates() -> sql.Rows<DueDate> {
-  "select barcode, due_at from {Loans.rows()} where returned_at is null"
 }
 
 // The loans that aren't returned. A librarian gets only those of their own library's readers.

@@ -194,12 +194,23 @@ pub Migrations is db.Schema {
         create index open_loans_by_library on loan (library_id, id) where returned_at is null
         """,
     ),
+
+    // A volume has its loan's due date while it's out, so that no search for a copy has to read the
+    // loans. Postgres plans that very badly if it last counted them when few were open.
+    db.step(
+      "add_due_dates",
+      """
+        alter table volume add column due_at timestamptz,
+          add constraint withdrawn_volume_is_not_out check (withdrawn_at is null or due_at is null)
+        """,
+    ),
     db_rules.always(
-      "withdrawn_volume_is_not_out",
+      "due_date_matches_loan",
       "volume",
       """
-        withdrawn_at is null or not exists (
-          select 1 from loan where loan.barcode = volume.barcode and loan.returned_at is null)
+        due_at is not distinct from (
+          select loan.due_at from loan
+          where loan.barcode = volume.barcode and loan.returned_at is null)
         """,
     ),
 
@@ -212,8 +223,8 @@ pub Migrations is db.Schema {
           select 1 from volume_title link
           where link.barcode = new.barcode and not exists (
             select 1 from volume_title other join volume spare on spare.barcode = other.barcode
-            where other.title_id = link.title_id and spare.withdrawn_at is null and not exists (
-              select 1 from loan where loan.barcode = spare.barcode and loan.returned_at is null)))
+            where other.title_id = link.title_id
+              and spare.withdrawn_at is null and spare.due_at is null))
         """,
     ),
     db_rules.on_insert(
@@ -237,9 +248,8 @@ pub Migrations is db.Schema {
           where link.barcode = new.barcode and hold.id < new.hold_id and (
             link.title_id = new.title_id or not exists (
               select 1 from volume_title other join volume spare on spare.barcode = other.barcode
-              where other.title_id = link.title_id and spare.withdrawn_at is null and not exists (
-                select 1 from loan lent
-                where lent.barcode = spare.barcode and lent.returned_at is null))))
+              where other.title_id = link.title_id
+                and spare.withdrawn_at is null and spare.due_at is null)))
         """,
     ),
   ]

@@ -155,17 +155,18 @@ test "a volume is out to one reader at most, is never withdrawn then, and is no 
     _ = send_withdrawal(north, "gone")
     _ = send_loan(a, "out")
 
+    failed_check = "a value is invalid"  // The only one on a volume is withdrawn_volume_is_not_out.
     second_loan: Sql = """
       insert into loan (barcode, title_id, hold_id, library_id, reader, due_at)
-      values ('out', 1, 2, 1, 'bo', now())
+      select 'out', 1, 2, 1, 'bo', due_at from loan
       """
     writes: List<(Sql, Str)> = [
       (second_loan, "it already exists"),  // The key one_loan_at_a_time.
-      ("update loan set barcode = 'gone'", "withdrawn_volume_is_not_out"),
-      (
-        "update volume set withdrawn_at = now() where barcode = 'out'",
-        "withdrawn_volume_is_not_out",
-      ),
+      ("update loan set barcode = 'gone'", "due_date_matches_loan"),
+      ("update loan set returned_at = now()", "due_date_matches_loan"),
+      ("update volume set due_at = null", "due_date_matches_loan"),
+      ("update volume set due_at = now() where barcode = 'gone'", failed_check),
+      ("update volume set withdrawn_at = now() where barcode = 'out'", failed_check),
       ("update volume set withdrawn_at = now() where barcode = 'last'", "spare_is_on_the_shelf"),
     ]
     for (statement, rule) in writes { expect outcome_of([statement]).contains(rule) }
@@ -181,6 +182,7 @@ fn outcome_of_loan(hold_id: Int, served: [Int]) -> Text {
       insert into loan (id, barcode, title_id, hold_id, library_id, reader, due_at)
       select 1, 'bound', title_id, id, library_id, reader, now() from hold where id = {hold_id}
       """,
+    "update volume set due_at = now() where barcode = 'bound'",
     "update hold set served_by = 1 where id = any({served})",
     "delete from hold where id = any({served})",
   ])

@@ -70,8 +70,8 @@ fn load_offer(edit tx: Tx, cataloger: Cataloger, volume: Volume) -> Offer {
   }
 }
 
-// If another request has just lent the volume, `on conflict` has this one run again and be refused.
-// Without it, Postgres could report a duplicate key instead.
+// The volume's row is written first, so that two loans of it take turns. Otherwise Postgres could
+// report the second as a duplicate key, and not as a conflict to be run again.
 fn add_loan(
   edit tx: Tx,
   cataloger: Cataloger,
@@ -79,12 +79,16 @@ fn add_loan(
   title_id: TitleId,
   hold: Hold,
 ) -> Loan {
+  tx.must_change("""
+    update {access.volumes_to_lend(cataloger)} set due_at = now() + {loan_period}
+    where barcode = {barcode}
+    """)
   row.required(tx.execute_one<Loan>("""
     insert into {access.loans_to_edit(cataloger)}
       (barcode, title_id, hold_id, library_id, reader, due_at)
     values
       ({barcode}, {title_id}, {hold.id}, {hold.library_id}, {hold.reader}, now() + {loan_period})
-    on conflict do nothing returning *
+    returning *
     """))
 }
 
@@ -113,6 +117,9 @@ fn take_back(cataloger: Cataloger, edit tx: Tx, barcode: WithSlashes) -> VolumeV
     fail error.conflict("That volume isn't out.", code: "not_on_loan")
   }
 
+  tx.must_change(
+    "update {access.volumes_to_lend(cataloger)} set due_at = null where barcode = {volume.barcode}"
+  )
   tx.must_change("""
     update {access.loans_to_edit(cataloger)} set returned_at = now()
     where barcode = {volume.barcode} and returned_at is null

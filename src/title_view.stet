@@ -62,14 +62,13 @@ fn show_title(member: Member, edit tx: Tx, id: TitleId) -> TitleView {
 
 fn copies_of(edit tx: Tx, id: TitleId) -> List<CopyView> {
   tx.all<CopyView>("""
-    select volume.barcode, volume.owner_id, library.name as owner, volume.tray, due.due_at,
+    select volume.barcode, volume.owner_id, library.name as owner, volume.tray, volume.due_at,
       exists (
         select 1 from {access.links()} other
         where other.barcode = volume.barcode and other.title_id <> {id}) as is_bound_with_others
     from {access.copy_links()} link
       join {access.volumes()} on volume.barcode = link.barcode
       join {access.libraries()} on library.id = volume.owner_id
-      left join {access.due_dates()} due on due.barcode = volume.barcode
     where link.title_id = {id} order by volume.barcode
     """)
 }

@@ -27,11 +27,7 @@ pub data Volume is Row {
 
 pub fn look_up(edit tx: Tx, barcode: Str) -> Volume? {
   code = try PathCode.of(barcode)
-  tx.one<Volume>("""
-    select volume.*, due.due_at
-    from {access.volumes()} left join {access.due_dates()} due on due.barcode = volume.barcode
-    where volume.barcode = {code}
-    """)
+  tx.one<Volume>("select * from {access.volumes()} where barcode = {code}")
 }
 
 // Returns the volume that a request's path names.
@@ -103,7 +99,7 @@ fn add_volume(cataloger: Cataloger, edit tx: Tx, new: NewVolume) -> Created<Volu
   volume = tx.execute_one<Volume>("""
     insert into {access.volumes_to_shelve(cataloger)} (barcode, owner_id, tray)
     values ({new.barcode}, {new.owner_id}, {new.tray})
-    on conflict (barcode) do nothing returning *, null::timestamptz as due_at
+    on conflict (barcode) do nothing returning *
     """)
     else fail error.conflict("A volume has that barcode already.", code: "barcode_taken")
 

@@ -103,7 +103,7 @@ fn load_candidate(edit tx: Tx, volume: Volume) -> Candidate {
 fn mark_withdrawn(edit tx: Tx, librarian: Librarian, volume: Volume) -> Volume {
   row.required(tx.execute_one<Volume>("""
     update {access.own_volumes(librarian)} set withdrawn_at = now()
-    where barcode = {volume.barcode} returning *, null::timestamptz as due_at
+    where barcode = {volume.barcode} returning *
     """))
 }
 
