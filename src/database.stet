@@ -145,8 +145,8 @@ pub Migrations is db.Schema {
     // This changes no table. An older build would show every reader's code, so it mustn't start.
     db.step("keep_readers_private", "select 1 as keep_readers_private").block_rollback(),
 
-    // A loan keeps the title and the hold that it was made for, though that title may be merged
-    // away, and that hold is deleted. An older build would take a volume that's out for a spare.
+    // A loan keeps the title that it was made for, even once that's merged away. An older build
+    // would take a volume that's out for a spare.
     db.step(
       "create_loan",
       """
@@ -154,7 +154,6 @@ pub Migrations is db.Schema {
           id bigserial primary key,
           barcode text not null references volume,
           title_id bigint not null references title,
-          hold_id bigint not null,
           library_id bigint not null references library,
           reader text not null,
           lent_at timestamptz not null default now(),
@@ -165,7 +164,7 @@ pub Migrations is db.Schema {
     ).block_rollback(),
 
     // This replaces reader_stays_in_line, and adds one way to leave a line: the hold is marked as
-    // served by its own reader's loan, of a volume that has the work.
+    // served by its own reader's loan. A rule that also read the links would slow large merges.
     db.step("mark_served_holds", "alter table hold add column served_by bigint"),
     db_rules.on_delete(
       "reader_stays_in_line_until_served",
@@ -178,10 +177,9 @@ pub Migrations is db.Schema {
               and kept.title_id = (
                 select coalesce(merged_into, id) from title where title.id = old.title_id))
           or exists (
-            select 1 from loan join volume_title link on link.barcode = loan.barcode
+            select 1 from loan
             where loan.id = old.served_by and loan.returned_at is null
-              and loan.library_id = old.library_id and loan.reader = old.reader
-              and link.title_id = old.title_id)
+              and loan.library_id = old.library_id and loan.reader = old.reader)
         """,
     ),
     db_rules.drop("reader_stays_in_line"),
@@ -214,9 +212,9 @@ pub Migrations is db.Schema {
         """,
     ),
 
-    // last_copy_stays takes a copy that's out for a spare, and this doesn't.
+    // This replaces last_copy_stays, which took a copy that's out for a spare.
     db_rules.on_update(
-      "spare_is_on_the_shelf",
+      "last_copy_stays_on_the_shelf",
       "volume",
       """
         new.withdrawn_at is null or old.withdrawn_at is not null or not exists (
@@ -227,30 +225,6 @@ pub Migrations is db.Schema {
               and spare.withdrawn_at is null and spare.due_at is null))
         """,
     ),
-    db_rules.on_insert(
-      "loan_ends_its_holds",
-      "loan",
-      """
-        not exists (
-          select 1 from volume_title link join hold on hold.title_id = link.title_id
-          where link.barcode = new.barcode
-            and hold.library_id = new.library_id and hold.reader = new.reader)
-        """,
-    ),
-
-    // By the commit, this volume is off the shelf, and any hold that's left is another reader's.
-    db_rules.on_insert(
-      "loan_is_in_turn",
-      "loan",
-      """
-        not exists (
-          select 1 from volume_title link join hold on hold.title_id = link.title_id
-          where link.barcode = new.barcode and hold.id < new.hold_id and (
-            link.title_id = new.title_id or not exists (
-              select 1 from volume_title other join volume spare on spare.barcode = other.barcode
-              where other.title_id = link.title_id
-                and spare.withdrawn_at is null and spare.due_at is null)))
-        """,
-    ),
+    db_rules.drop("last_copy_stays"),
   ]
 }

@@ -3,8 +3,8 @@ import sql
 import server/scenarios
 import server/test_db
 import ./helpers {
-  new_holds, new_library, new_title, new_volume, readers_of, send_loan, send_merge, send_withdrawal,
-  with_server,
+  new_holds, new_library, new_title, new_volume, readers_of, send_loan, send_merge, send_return,
+  send_withdrawal, with_server,
 }
 
 with scenarios
@@ -157,8 +157,8 @@ test "a volume is out to one reader at most, is never withdrawn then, and is no 
 
     failed_check = "a value is invalid"  // The only one on a volume is withdrawn_volume_is_not_out.
     second_loan: Sql = """
-      insert into loan (barcode, title_id, hold_id, library_id, reader, due_at)
-      select 'out', 1, 2, 1, 'bo', due_at from loan
+      insert into loan (barcode, title_id, library_id, reader, due_at)
+      select 'out', 1, 1, 'bo', due_at from loan
       """
     writes: List<(Sql, Str)> = [
       (second_loan, "it already exists"),  // The key one_loan_at_a_time.
@@ -167,7 +167,7 @@ test "a volume is out to one reader at most, is never withdrawn then, and is no 
       ("update volume set due_at = null", "due_date_matches_loan"),
       ("update volume set due_at = now() where barcode = 'gone'", failed_check),
       ("update volume set withdrawn_at = now() where barcode = 'out'", failed_check),
-      ("update volume set withdrawn_at = now() where barcode = 'last'", "spare_is_on_the_shelf"),
+      ("update volume set withdrawn_at = now() where barcode = 'last'", "last_copy_stays"),
     ]
     for (statement, rule) in writes { expect outcome_of([statement]).contains(rule) }
 
@@ -175,41 +175,32 @@ test "a volume is out to one reader at most, is never withdrawn then, and is no 
   })
 }
 
-// Lends the volume "bound" for one hold, and ends the holds in `served`.
-fn outcome_of_loan(hold_id: Int, served: [Int]) -> Text {
-  outcome_of([
-    """
-      insert into loan (id, barcode, title_id, hold_id, library_id, reader, due_at)
-      select 1, 'bound', title_id, id, library_id, reader, now() from hold where id = {hold_id}
-      """,
-    "update volume set due_at = now() where barcode = 'bound'",
-    "update hold set served_by = 1 where id = any({served})",
-    "delete from hold where id = any({served})",
-  ])
-}
-
-test "a loan has to be in turn, and to end exactly its reader's holds on the volume's works" {
+test "a hold may only be served by a loan to its own reader that's still open" {
   with_server(() => {
     (north, south) = (new_library("North"), new_library("South"))
-    (a, b, other) = (new_title(north, "A"), new_title(north, "B"), new_title(north, "C"))
-    new_volume("bound", north, [a, b])
-    new_volume("spare", north, [a])
-    new_holds(north, b, ["ann"])        // Hold 1
-    new_holds(north, a, ["bo", "ann"])  // 2 and 3
-    new_holds(south, a, ["ann"])        // 4
-    new_holds(north, other, ["ann"])    // 5
-
-    expect outcome_of_loan(3, [1, 3]).contains("loan_is_in_turn")  // Ahead of bo
-    expect outcome_of_loan(2, [2]).contains("loan_is_in_turn")     // With ann's only copy of B
-    expect outcome_of_loan(1, [1]).contains("loan_ends_its_holds")
-    for stray in [2, 4, 5] {
-      expect outcome_of_loan(1, [1, 3, stray]).contains("reader_stays_in_line")
+    a = new_title(north, "A")
+    for barcode in ["returned", "out"] {
+      new_volume(barcode, north, [a])
+      new_holds(north, a, ["ann"])
+      _ = send_loan(a, barcode)
     }
 
-    expect outcome_of_loan(1, [1, 3]) == "it ran"
+    _ = send_return("returned")
+    new_holds(north, a, ["ann", "bo"])  // Holds 3 and 4
+    new_holds(south, a, ["ann"])        // 5
 
-    // A loan is no reason to drop a hold that it didn't serve.
-    new_holds(north, b, ["ann"])
-    expect outcome_of(["delete from hold where id = 6"]).contains("reader_stays_in_line")
+    expect outcome_of(["delete from hold where id = 3"]).contains("reader_stays_in_line")
+    for (hold_id, loan_id) in [(3, 1), (4, 2), (5, 2)] {
+      expect outcome_of_serving(hold_id, loan_id).contains("reader_stays_in_line")
+    }
+
+    expect outcome_of_serving(3, 2) == "it ran"
   })
+}
+
+fn outcome_of_serving(hold_id: Int, loan_id: Int) -> Text {
+  outcome_of([
+    "update hold set served_by = {loan_id} where id = {hold_id}",
+    "delete from hold where id = {hold_id}",
+  ])
 }

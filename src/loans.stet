@@ -84,10 +84,8 @@ fn add_loan(
     where barcode = {barcode}
     """)
   row.required(tx.execute_one<Loan>("""
-    insert into {access.loans_to_edit(cataloger)}
-      (barcode, title_id, hold_id, library_id, reader, due_at)
-    values
-      ({barcode}, {title_id}, {hold.id}, {hold.library_id}, {hold.reader}, now() + {loan_period})
+    insert into {access.loans_to_edit(cataloger)} (barcode, title_id, library_id, reader, due_at)
+    values ({barcode}, {title_id}, {hold.library_id}, {hold.reader}, now() + {loan_period})
     returning *
     """))
 }
