@@ -1,12 +1,13 @@
 // The server against a plain model of the spec, which shares no code with it. The model moves no
 // hold or copy in a merge. It notes that two records are one work, and works out the rest later.
 import json
+import random
 import tasks
 import server/scenarios { Reply }
 import ./helpers {
   Branch, admin, column, library_names, new_library, new_title, new_volume, readers_seen,
-  send_contents, send_hold, send_library, send_merge, send_relink, send_rename, send_withdrawal,
-  volume_body, with_server,
+  send_contents, send_hold, send_library, send_loan, send_merge, send_relink, send_rename,
+  send_return, send_withdrawal, volume_body, with_server,
 }
 
 with scenarios
@@ -38,13 +39,16 @@ data Volume {
   owner: Library,
   records: List<Record>,
   tray: Text = "T1",
-  is_shelved: Bool = true,
+  is_withdrawn: Bool = false,
 }
+
+data Loan { book: Book, request: Request }
 
 data Model {
   // For each record, the one that it has been merged into, or itself.
   work_of: List<Record> = [:a, :b, :c, :d],
   requests: List<Request> = [],              // oldest first
+  loans: List<Loan> = [],                    // those that aren't returned, oldest first
   names: List<Spelling> = [:north, :south],  // each library's, including any that are added
 
   // Only v3's third work keeps it in the depot. v5 has yet to arrive.
@@ -64,8 +68,12 @@ fn Model.works_in(self, volume: Volume) -> List<Record> {
 }
 
 fn Model.copies(self, record: Record) -> List<Volume> {
-  @volumes.filter(volume => volume.is_shelved and @works_in(volume).has(@work(record)))
+  @volumes.filter(volume => not volume.is_withdrawn and @works_in(volume).has(@work(record)))
 }
+
+fn Model.is_out(self, book: Book) -> Bool { @loans.any(loan => loan.book == book) }
+
+fn Request.reader(self) -> (Library, Code) { (@library, @code) }
 
 fn Model.line(self, record: Record) -> List<(Library, Code)> {
   var line = List<(Library, Code)>()
@@ -77,14 +85,49 @@ fn Model.line(self, record: Record) -> List<(Library, Code)> {
 }
 
 fn Model.last_copy_of(self, volume: Volume) -> List<Record> {
-  @works_in(volume).filter(work => @copies(work) == [volume])
+  if volume.is_withdrawn { return [] }
+  @works_in(volume)
+    .filter(work => @copies(work).all(other => other == volume or @is_out(other.book)))
 }
 
 fn Model.why_it_stays(self, volume: Volume, asker: Library) -> Text? {
   if volume.owner != asker { return "not_owner" }
-  if not volume.is_shelved { return "already_withdrawn" }
+  if volume.is_withdrawn { return "already_withdrawn" }
+  if @is_out(volume.book) { return "on_loan" }
   if not @last_copy_of(volume).is_empty() { return "last_copy" }
   none
+}
+
+// Where the title's first reader is among all of the requests.
+fn Model.first_request(self, record: Record) -> Int? {
+  @requests.find_where(request => @work(request.record) == @work(record))
+}
+
+fn Model.why_not_lent(self, volume: Volume, record: Record) -> Text? {
+  if volume.is_withdrawn { return "already_withdrawn" }
+  if @is_out(volume.book) { return "on_loan" }
+  if not @works_in(volume).has(@work(record)) { return "not_linked" }
+
+  first = @first_request(record) else return "nobody_waiting"
+  for earlier in @requests[..first] {
+    is_needed = @last_copy_of(volume).has(@work(earlier.record))
+    if is_needed and earlier.reader() != @requests[first].reader() { return "earlier_reader" }
+  }
+
+  none
+}
+
+// Each title's first request, if it could be served now, with the copy to fetch.
+fn Model.pulls(self) -> List<(Request, Volume)> {
+  var pulls = List<(Request, Volume)>()
+  for at, request in @requests {
+    if @first_request(request.record) != at { continue }
+    allowed = @volumes.filter(volume => @why_not_lent(volume, request.record) is none)
+    best = allowed.min_by(volume => (@works_in(volume).size, Int(volume.book))) else continue
+    pulls.push((request, best))
+  }
+
+  pulls
 }
 
 // ## Steps
@@ -98,6 +141,8 @@ type Step =
   | relink(Book, Record, Record)
   | bind(Book, Contents)
   | withdraw(Book, Library)
+  | lend(Record, Book)
+  | take_back(Book)
   | add_library(Spelling)
   | rename(Library, Spelling)
 
@@ -107,13 +152,15 @@ type Outcome =
   | placed(place: Int)
   | merged(id: Int, dropped_holds: Int)
   | relinked(left_without_copies: List<Int>)
+  | lent(library_id: Int, reader: Text, title_id: Int, served_holds: Int)
   | not_found
   | refused(status: Int, code: Text)
 
 fn Model.apply(edit self, step: Step) -> Outcome {
   if step is :move(book, _) | :relink(book, _, _) | :bind(book, _) {
     volume = @volumes.get(Int(book)) else return :not_found
-    if not volume.is_shelved { return :refused(409, "already_withdrawn") }
+    if volume.is_withdrawn { return :refused(409, "already_withdrawn") }
+    if @is_out(book) and step is not :move(_, _) { return :refused(409, "on_loan") }
   }
 
   before = copy self
@@ -154,7 +201,14 @@ fn Model.apply(edit self, step: Step) -> Outcome {
         return :refused(if reason == "not_owner" { 403 } else { 409 }, reason)
       }
 
-      @volumes[Int(book)].is_shelved = false
+      @volumes[Int(book)].is_withdrawn = true
+      :done(200)
+    }
+    :lend(record, book) => @lend(record, book)
+    :take_back(book) => {
+      if Int(book) >= @volumes.size { return :not_found }
+      if not @is_out(book) { return :refused(409, "not_on_loan") }
+      @loans.retain(loan => loan.book != book)
       :done(200)
     }
     :add_library(name) => @set_names(before.names + [name], :done(201))
@@ -164,6 +218,21 @@ fn Model.apply(edit self, step: Step) -> Outcome {
       @set_names(names, :done(200))
     }
   }
+}
+
+fn Model.lend(edit self, record: Record, book: Book) -> Outcome {
+  before = copy self
+  volume = before.volumes.get(Int(book)) else return :refused(422, "unknown_volume")
+  if @why_not_lent(volume, record) is some(reason) { return :refused(409, reason) }
+
+  (library, code) = @line(record)[0]
+  served = @works_in(volume).filter(work => @line(work).has((library, code)))
+  @requests.retain(request => {
+    request.reader() != (library, code) or not served.has(before.work(request.record))
+  })
+
+  @loans.push(Loan { book, request: Request { record, library, code } })
+  :lent(Int(library) + 1, code.name, id_of(@work(record)), served.size)
 }
 
 // Any change of names goes ahead, unless it would leave two libraries with one.
@@ -233,6 +302,8 @@ fn send(step: Step, branches: [Branch]) -> Outcome {
     :relink(book, wrong, right) => send_relink(book.name, id_of(wrong), id_of(right))
     :bind(book, records) => send_contents(book.name, records.map(id_of))
     :withdraw(book, library) => send_withdrawal(branches[Int(library)], book.name)
+    :lend(record, book) => send_loan(id_of(record), book.name)
+    :take_back(book) => send_return(book.name)
     :add_library(name) => send_library(name.written)
     :rename(library, name) => send_rename(branches[Int(library)].id, name.written)
   }
@@ -245,8 +316,14 @@ fn outcome_of(step: Step, reply: Reply) -> Outcome {
     (:hold(_), 201) => :placed(reply.int_at("place"))
     (:merge(_, _), 200) => :merged(reply.int_at("id"), reply.int_at("dropped_hold_ids.size"))
     (:relink(_, _, _) | :bind(_, _), 200) => :relinked(ids_at(reply, "left_without_copies"))
+    (:lend(_, _), 201) => :lent(
+      reply.int_at("library_id"),
+      reply.text_at("reader"),
+      reply.int_at("title_id"),
+      reply.int_at("served_hold_ids.size"),
+    )
     (_, 404) => :not_found
-    (_, 403 | 409) => :refused(reply.status(), reply.text_at("code"))
+    (_, 403 | 409 | 422) => :refused(reply.status(), reply.text_at("code"))
     (_, status) => :done(status)
   }
 }
@@ -264,6 +341,39 @@ fn expect_views_to_match(model: Model, branches: [Branch]) {
     expect_volume_to_match(model, volume)
     expect_check_to_match(model, branches, volume, volume.owner)
   }
+
+  expect_pulls_to_match(model)
+  expect_loans_to_match(model, branches, none)
+  for library in Library.all { expect_loans_to_match(model, branches, library) }
+}
+
+fn expect_pulls_to_match(model: Model) {
+  list = admin().get("/pulls")
+  pulls = model.pulls()
+  expect list.int_at("items.size") == pulls.size
+  for at, (request, volume) in pulls {
+    work = model.work(request.record)
+    item = json.object()
+      .put("title_id", id_of(work))
+      .put("name", work.name)
+      .put("hold_id", admin().get("/titles/{id_of(work)}").int_at("line.0.id"))
+      .put("library_id", Int(request.library) + 1)
+      .put("barcode", volume.book.name)
+      .put("tray", volume.tray)
+    expect list.json_at("items.{at}") == item.finish()
+  }
+}
+
+// `viewer` is none for the depot's staff.
+fn expect_loans_to_match(model: Model, branches: [Branch], viewer: Library?) {
+  client = if viewer is some(library) { branches[Int(library)].desk } else { admin() }
+  list = client.get("/loans")
+  loans = model.loans.filter(loan => viewer is none or viewer == loan.request.library)
+  expect column(list, "items", "barcode") == loans.map(loan => "{loan.book}")
+  expect column(list, "items", "reader") == loans.map(loan => "{loan.request.code}")
+  expect column(list, "items", "library_id") == loans.map(loan => "{Int(loan.request.library) + 1}")
+  expect column(list, "items", "title_id")
+    == loans.map(loan => "{id_of(model.work(loan.request.record))}")
 }
 
 fn expect_title_to_match(model: Model, record: Record) {
@@ -281,6 +391,9 @@ fn expect_title_to_match(model: Model, record: Record) {
   expect column(view, "copies", "tray") == copies.map(volume => volume.tray)
   expect column(view, "copies", "is_bound_with_others")
     == copies.map(volume => "{model.works_in(volume).size > 1}")
+  for at, volume in copies {
+    expect view.json_at("copies.{at}").contains("due_at") == model.is_out(volume.book)
+  }
 
   line = model.line(record)
   expect column(view, "line", "library_id") == line.map(((library, _)) => "{Int(library) + 1}")
@@ -300,7 +413,8 @@ fn expect_volume_to_match(model: Model, volume: Volume) {
   view = admin().get("/volumes/{volume.book}")
   expect view.int_at("owner_id") == Int(volume.owner) + 1
   expect view.text_at("tray") == volume.tray
-  expect view.body.contains("withdrawn_at") == not volume.is_shelved
+  expect view.body.contains("withdrawn_at") == volume.is_withdrawn
+  expect view.body.contains("due_at") == model.is_out(volume.book)
   expect column(view, "titles", "id") == model.works_in(volume).map(work => "{id_of(work)}")
 }
 
@@ -351,6 +465,34 @@ test "the server agrees with the model on libraries that are added and renamed" 
   expect_steps_to_match([from_north(:ann, :a)], steps)
 }
 
+// A generated loan is nearly always refused, so these runs also lend what the model would pull.
+test "the server agrees with the model at a busy loans desk" {
+  set_time_limit(10m)
+  var rng = random.new(each(0..8)), model = Model {}, steps = List<Step>()
+  for _ in 0..40 {
+    step = desk_step(model, edit rng)
+    _ = model.apply(step)
+    steps.push(step)
+  }
+
+  expect_steps_to_match([], steps)
+}
+
+fn desk_step(model: Model, edit rng: random.Rng) -> Step {
+  (record, other) = (Record.all[rng.below(4)], Record.all[rng.below(4)])
+  (book, library) = (Book.all[rng.below(5)], Library.all[rng.below(2)])
+  match rng.below(24) {
+    0 => :merge(record, other)
+    1 => :withdraw(book, library)
+    2 => :add_v5(library, [record, other])
+    3 => :bind(book, [record, other])
+    4..=7 => :take_back(book)
+    8..=11 => :lend(record, book)
+    12..=14 if model.pulls().last() is some((request, volume)) => :lend(request.record, volume.book)
+    else => :hold(Request { record, library, code: Code.all[rng.below(2)] })
+  }
+}
+
 fn expect_steps_to_match(waiting: [Request], steps: [Step]) {
   with_server(() => {
     var model = Model {}
@@ -375,8 +517,8 @@ fn expect_steps_to_match(waiting: [Request], steps: [Step]) {
 
 fn from_north(code: Code, record: Record) -> Request { Request { record, library: :north, code } }
 
-// Steps that touch the same rows. In each pair, either the replies or the surviving titles show
-// which step came first, or both orders end the same way.
+// Steps that touch the same rows. In each pair, either the replies, the surviving titles or the
+// list of loans show which step came first, or both orders end the same way.
 const races: List<(Step, Step)> = [
   (:merge(:a, :b), :end_hold(from_north(:ann, :b))),
   (:merge(:a, :b), :hold(from_north(:bo, :b))),
@@ -394,6 +536,27 @@ test "two steps at once act as the model does, in one order or the other" {
   set_time_limit(10m)
   (one, other) = races[each(0..races.size)]
   expect_race_to_match(one, other)
+}
+
+// As above, once v1 has gone out to bo. Then ann waits for a and b, and bo for c.
+const loan_races: List<(Step, Step)> = [
+  (:lend(:a, :v2), :lend(:b, :v2)),
+  (:lend(:a, :v2), :withdraw(:v2, :south)),
+  (:lend(:c, :v3), :withdraw(:v2, :south)),
+  (:lend(:c, :v3), :lend(:b, :v2)),
+  (:lend(:a, :v2), :end_hold(from_north(:ann, :b))),
+  (:lend(:a, :v2), :hold(from_north(:bo, :b))),
+  (:lend(:a, :v2), :bind(:v2, [:a, :d])),
+  (:lend(:b, :v2), :merge(:c, :b)),
+  (:lend(:a, :v1), :take_back(:v1)),
+  (:take_back(:v1), :take_back(:v1)),
+  (:take_back(:v1), :withdraw(:v1, :north)),
+]
+
+test "a loan or a return and another step act as the model does, in one order or the other" {
+  set_time_limit(10m)
+  (one, other) = loan_races[each(0..loan_races.size)]
+  expect_race_to_match(one, other, first: :lend(:a, :v1))
 }
 
 // Every step that could add the same link or hold as a merge of b into d: each other merge, and
@@ -434,10 +597,12 @@ fn expect_race_to_match(one: Step, other: Step, first: Step? = none) {
     })
 
     survivors = Record.all.map(record => admin().get("/titles/{id_of(record)}").int_at("id"))
+    lent = column(admin().get("/loans"), "items", "barcode")
     var in_order = copy model
     if in_order.apply(one) == of_one
         and in_order.apply(other) == of_other
-        and in_order.work_of.map(id_of) == survivors {
+        and in_order.work_of.map(id_of) == survivors
+        and in_order.loans.map(loan => "{loan.book}") == lent {
       model = in_order
     } else {
       expect model.apply(other) == of_other
