@@ -181,6 +181,76 @@ def a_library_is_renamed_while_its_readers_join_a_line(library, desk):
     assert call(other_desk, "GET", f"/titles/{title}")["line"] == holds
 
 
+def list_all(token, path):
+    page = call(token, "GET", path)
+    items = page["items"]
+    while "next" in page:
+        assert len(page["items"]) == 100
+        page = call(token, "GET", f"{path}?after={page['next']}")
+        items += page["items"]
+    return items
+
+
+def add_hold(desk, title, reader):
+    return call(desk, "POST", f"/titles/{title}/holds", {"reader": reader})["id"]
+
+
+def every_copy_is_lent_twice_and_withdrawn_at_once(library, desk):
+    title = add_title(library, "set-text")
+    barcodes = [f"set-text-{n}" for n in range(48)]
+    together(lambda barcode: add_volume(barcode, library, [title]), barcodes + ["set-text-spare"])
+    holds = [add_hold(desk, title, f"pupil-{n}") for n in range(60)]
+
+    def act(n):
+        barcode, port = barcodes[n // 3], PORTS[n % 2]
+        if n % 3 == n // 3 % 3:
+            return send(desk, "POST", f"/volumes/{barcode}/withdrawal", None, port)
+        return send(ADMIN, "POST", f"/titles/{title}/loans", {"barcode": barcode}, port)
+
+    replies = together(act, range(3 * len(barcodes)))
+    for at in range(0, len(replies), 3):
+        outcomes = sorted((status, reply.get("code")) for status, reply in replies[at:at + 3])
+        lent = [(201, None)] + [(409, "on_loan")] * 2
+        withdrawn = [(200, None)] + [(409, "already_withdrawn")] * 2
+        assert outcomes in (lent, withdrawn), outcomes
+
+    loans = sorted((reply for status, reply in replies if status == 201), key=lambda loan: loan["id"])
+    assert [loan.pop("served_hold_ids") for loan in loans] == [[hold] for hold in holds[:len(loans)]]
+    assert [loan for loan in list_all(desk, "/loans") if loan["title_id"] == title] == loans
+    assert [hold["id"] for hold in call(desk, "GET", f"/titles/{title}")["line"]] == holds[len(loans):]
+
+
+def two_loans_at_once_leave_an_earlier_reader_a_copy(library, desk):
+    for turn in range(20):
+        wanted, *others = [add_title(library, f"bound-{turn}-{n}") for n in range(3)]
+        add_hold(desk, wanted, "early")
+        for other in others:
+            add_volume(f"bound-{other}", library, [wanted, other])
+            add_hold(desk, other, "late")
+
+        def lend(n):
+            body = {"barcode": f"bound-{others[n]}"}
+            status, reply = send(ADMIN, "POST", f"/titles/{others[n]}/loans", body, PORTS[n])
+            return status, reply.get("code")
+
+        outcomes = sorted(together(lend, range(2)))
+        assert outcomes == [(201, None), (409, "earlier_reader")], outcomes
+
+
+def the_largest_loan(library, desk):
+    titles = together(lambda n: add_title(library, f"tract-{n}", "\U0001d504" * 2000), range(1000))
+    barcode, reader = "L" * 64, "R" * 64
+    add_volume(barcode, library, titles)
+    holds = [add_hold(desk, title, reader) for title in reversed(titles)]
+    pulled = [pull["hold_id"] for pull in list_all(ADMIN, "/pulls") if pull["barcode"] == barcode]
+    assert pulled == holds
+
+    loan = call(ADMIN, "POST", f"/titles/{titles[0]}/loans", {"barcode": barcode})
+    assert loan["served_hold_ids"] == holds
+    assert len(call(ADMIN, "POST", f"/volumes/{barcode}/return")["titles"]) == 1000
+    assert all(pull["barcode"] != barcode for pull in list_all(ADMIN, "/pulls"))
+
+
 def wait_until_up(port):
     for _ in range(300):
         try:
@@ -228,5 +298,8 @@ if __name__ == "__main__":
         the_largest_bound_volume,
         a_crowd_wants_one_name,
         a_library_is_renamed_while_its_readers_join_a_line,
+        every_copy_is_lent_twice_and_withdrawn_at_once,
+        two_loans_at_once_leave_an_earlier_reader_a_copy,
+        the_largest_loan,
         slow_searches_hold_up_no_reader,
     ])
