@@ -68,6 +68,9 @@ def every_kind_of_write_goes_on_elsewhere(library, desk):
         call(desk, "POST", f"/titles/{other}/holds", {"reader": "ann"})
         call(ADMIN, "POST", f"/titles/{one}/merge", {"duplicate_id": other})
         call(desk, "DELETE", f"/titles/{one}/holds/ann")
+        call(desk, "POST", f"/titles/{one}/holds", {"reader": "bo"})
+        call(ADMIN, "POST", f"/titles/{one}/loans", {"barcode": f"kept-{n}"})
+        call(ADMIN, "POST", f"/volumes/kept-{n}/return")
 
     merge_beside(write_each_kind, survivor, duplicate)
     view = call(desk, "GET", f"/titles/{survivor}")

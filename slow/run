@@ -1,11 +1,12 @@
 #!/bin/sh
-# Runs the checks that take too long for the gate, on a new database. Run it from the project's top.
+# Runs the checks that take too long for the gate, each on a new database. Run it from the project's top.
 set -e
 stet build
 top=$PWD
-scratch=$(mktemp -d)
-cd "$scratch"
-echo "The servers' log is $scratch/server.log"
 unset DATABASE_URL
-PROGRAM=$top/tmp/main PORT=${PORT:-8180} DATA=data \
-  "$top/kit/bin/with-database" env PYTHONPATH="$top/test" python3 -B "$top/slow/busy_merge.py"
+for script in busy_merge many_pulls; do
+  cd "$(mktemp -d)"
+  echo "The servers' log is $PWD/server.log"
+  PROGRAM=$top/tmp/main PORT=${PORT:-8180} DATA=data \
+    "$top/kit/bin/with-database" env PYTHONPATH="$top/test" python3 -B "$top/slow/$script.py"
+done
