@@ -1,7 +1,7 @@
 // Who a volume is lent to, if anyone, and which holds that ends. Nothing here touches the database.
 import sql { Row }
 import ./access { Barcode, HoldId, TitleId }
-import ./lines { Hold }
+import ./lines { Hold, is_same_reader }
 import ./retention { Work }
 
 // A hold, with the title that it's for.
@@ -21,6 +21,50 @@ pub type Decision = lend(Hold) | refuse(Refusal)
 
 // Decides on a loan for one title. If it goes ahead, it's for the first hold in that title's line.
 pub fn Offer.decide(self, title_id: TitleId) -> Decision {
+  // A loan is of a volume on the shelf that holds the title, and goes to the first in line.
+  claim if result is :lend(hold) {
+    @is_shelved()
+      and @has_work(title_id)
+      and @is_first(title_id, hold)
+      and not @takes_last_copy(hold)
+  }
+
+  // A refusal gives the first reason that's true, so a loan with none against it goes ahead.
+  claim if result is :refuse(reason) {
+    match reason {
+      :already_withdrawn => @is_withdrawn
+      :on_loan => not @is_withdrawn and @is_on_loan
+      :not_linked => @is_shelved() and not @has_work(title_id)
+      :nobody_waiting => @is_shelved()
+        and @has_work(title_id)
+        and every request in @requests { request.title_id != title_id }
+      :earlier_reader => @is_shelved() and @has_work(title_id) and any first in @requests {
+        @is_first(title_id, first.hold) and @takes_last_copy(first.hold)
+      }
+    }
+  }
+
+  // Once the volume has gone, everyone else who asked earlier for one of its works can still be
+  // served.
+  claim if result is :lend(hold) {
+    every other in @requests {
+      every work in @works {
+        if work.id == other.title_id and is_earlier_rival(other.hold, hold) {
+          work.copies.size - work.copies.count(barcode => barcode == @barcode) >= 1
+        }
+      }
+    }
+  }
+
+  // Readers can't all keep a volume from each other. Whoever asked first of all isn't turned away.
+  claim if result is :refuse(:earlier_reader) {
+    any ahead in @requests {
+      every request in @requests {
+        if request.title_id == title_id { ahead.hold.id.value < request.hold.id.value }
+      }
+    }
+  }
+
   if @is_withdrawn { return :refuse(:already_withdrawn) }
   if @is_on_loan { return :refuse(:on_loan) }
   if not @works.any(work => work.id == title_id) { return :refuse(:not_linked) }
@@ -28,6 +72,32 @@ pub fn Offer.decide(self, title_id: TitleId) -> Decision {
   first = @first_in_line(title_id) else return :refuse(:nobody_waiting)
   if @is_needed_before(first) { return :refuse(:earlier_reader) }
   :lend(first)
+}
+
+spec fn Offer.is_shelved(self) -> Bool { not @is_withdrawn and not @is_on_loan }
+
+spec fn Offer.has_work(self, title_id: TitleId) -> Bool {
+  any work in @works { work.id == title_id }
+}
+
+spec fn Offer.is_first(self, title_id: TitleId, hold: Hold) -> Bool {
+  (any request in @requests { request.title_id == title_id and request.hold == hold })
+    and every request in @requests {
+      if request.title_id == title_id { hold.id.value <= request.hold.id.value }
+    }
+}
+
+spec fn is_earlier_rival(other: Hold, hold: Hold) -> Bool {
+  not is_same_reader(other, hold) and other.id.value < hold.id.value
+}
+
+// True if serving this hold would take a work's only copy on the shelf from an earlier reader.
+spec fn Offer.takes_last_copy(self, hold: Hold) -> Bool {
+  any other in @requests {
+    is_earlier_rival(other.hold, hold) and any work in @works {
+      work.id == other.title_id and not any spare in work.copies { spare != @barcode }
+    }
+  }
 }
 
 fn Offer.first_in_line(self, title_id: TitleId) -> Hold? {
@@ -48,6 +118,15 @@ fn Offer.is_needed_before(self, hold: Hold) -> Bool {
 
 // Returns the holds that end when the volume goes to this hold's reader, in ascending order.
 pub fn Offer.served_with(self, hold: Hold) -> List<HoldId> {
+  claim every id: HoldId {
+    result.has(id)
+      == any request in @requests { request.hold.id == id and is_same_reader(request.hold, hold) }
+  }
+
+  claim every later in 0..result.size {
+    every earlier in 0..later { result[earlier].value <= result[later].value }
+  }
+
   var ids = @requests
     .filter(request => request.hold.whose() == hold.whose())
     .map(request => request.hold.id)

@@ -17,7 +17,7 @@ pub data Reader { library_id: LibraryId, code: Text }
 
 pub fn Hold.whose(self) -> Reader { Reader { library_id: @library_id, code: @reader } }
 
-spec fn is_same_reader(a: Hold, b: Hold) -> Bool {
+pub spec fn is_same_reader(a: Hold, b: Hold) -> Bool {
   a.library_id == b.library_id and a.reader == b.reader
 }
 

@@ -40,6 +40,37 @@ data Lent is Json { loan: Flat<Loan>, served_hold_ids: List<HoldId> }
 Lent is row_ids.Searchable { skip served_hold_ids }
 
 fn lend(cataloger: Cataloger, edit tx: Tx, id: TitleId, new: NewLoan) -> Created<Lent> {
+  // A loan is only recorded for the volume and the title that were named, and for the hold that the
+  // rule chose.
+  claim before add_loan(_, _, barcode, title_id, hold) {
+    (any titles.find(_, named) returned found { named == id and found.id == title_id })
+      and any load_offer(_, _, loaded) returned found {
+        volumes.look_up(barcode: new.barcode) returned some(loaded)
+          and loaded.barcode == barcode
+          and found.decide(title_id) == :lend(hold)
+      }
+  }
+
+  // The holds that end are that reader's, and only once their loan is recorded.
+  claim before end_holds(_, _, loan_id, ids) {
+    any add_loan(_, _, _, _, hold) returned added {
+      added.id == loan_id and last load_offer returned found and ids == found.served_with(hold)
+    }
+  }
+
+  // What the rule allows goes ahead, and what it refuses fails with its reason and writes nothing.
+  claim after load_offer returned found { Offer.decide(self: found) called }
+  claim after Offer.decide returned decision {
+    match decision {
+      :lend(first) => add_loan(hold: first) called
+      :refuse(reason) =>
+        add_loan never called and fails error.Error { code, .. } and code == reason.name
+    }
+  }
+
+  // No loan succeeds without ending those holds, and its reply says which they were.
+  claim if succeeds { end_holds(ids: result.value.served_hold_ids) called }
+
   title = titles.find(edit tx, id)
   volume = volumes.look_up(edit tx, new.barcode)
     else fail error.new(422, "No volume has that barcode.", code: "unknown_volume")
@@ -57,6 +88,15 @@ fn lend(cataloger: Cataloger, edit tx: Tx, id: TitleId, new: NewLoan) -> Created
 }
 
 fn load_offer(edit tx: Tx, cataloger: Cataloger, volume: Volume) -> Offer {
+  // The rule is asked about this very volume, and all of the works and holds that were found.
+  claim if succeeds {
+    result.barcode == volume.barcode
+      and result.is_withdrawn == (volume.withdrawn_at is not none)
+      and result.is_on_loan == (volume.due_at is not none)
+      and volumes.works_with_copies(volume: volume) returned result.works
+      and Tx.all<Request> returned result.requests
+  }
+
   works = volumes.works_with_copies(edit tx, volume)
   requests = tx.all<Request>("""
     select * from {access.every_hold(cataloger)} where title_id = any({works.map(work => work.id)})
@@ -99,6 +139,8 @@ fn end_holds(edit tx: Tx, cataloger: Cataloger, loan_id: LoanId, ids: [HoldId]) 
 }
 
 fn error_for(reason: Refusal) -> error.Error {
+  claim result.code == reason.name
+
   match reason {
     :already_withdrawn => volumes.already_withdrawn()
     :on_loan => volumes.on_loan()

@@ -30,12 +30,19 @@ claim never uses merges.drop_holds except [merges.move_line]
 claim never uses merges.move_holds except [merges.move_line]
 claim never uses merges.move_line except [merges.merge]
 
+// Nor round the loan's claims.
+claim never uses access.holds_to_serve except [loans.end_holds]
+claim never uses loans.end_holds except [loans.lend]
+claim never uses access.loans_to_edit except [loans.add_loan, loans.take_back]
+claim never uses loans.add_loan except [loans.lend]
+
 // Nor does a librarian have another way to write to a volume.
 claim never uses access.own_volumes except [withdrawals.mark_withdrawn]
 claim never uses withdrawals.mark_withdrawn except [withdrawals.withdraw]
 
-// No route reads a line, with its readers' codes, but the title's view and the merge. A new hold
-// only counts its line.
+// No route reads a line, with its readers' codes, but the title's view, the merge, a loan and the
+// pulls. A new hold only counts its line.
+claim never uses access.every_hold except [loans.load_offer, pulls.matches]
 claim never uses access.holds except [holds.line_of, holds.place_hold]
 claim never uses holds.line_of except [title_view.show_title, merges.move_line]
 
