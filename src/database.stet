@@ -165,6 +165,9 @@ pub Migrations is db.Schema {
 
     // This replaces reader_stays_in_line, and adds one way to leave a line: the hold is marked as
     // served by its own reader's loan. A rule that also read the links would slow large merges.
+    //
+    // It reads the holds, so of two transactions that write any at once, one is run again. A loan
+    // relies on that, or a hold could be saved after it with an earlier id (slow/stalled_hold.py).
     db.step("mark_served_holds", "alter table hold add column served_by bigint"),
     db_rules.on_delete(
       "reader_stays_in_line_until_served",
