@@ -65,7 +65,7 @@
   and `earlier_reader`.
 - `earlier_reader` means that the volume is the only copy on the shelf of another work, for which a
   different reader asked before this one asked for this title. That's so even if this reader is
-  first in that work's line too, and the volume can then be lent for whichever was asked for first.
+  first in that work's line too, in which case the volume may still be lent for that work.
 - A return restores no hold, and lends to nobody.
 - A volume that's out is still a copy, in a title's view and for `left_without_copies`. Both views
   give its `due_at`, and nothing about who has it. Its tray can change, but its works can't.
