@@ -1,17 +1,17 @@
 # Notes
 
 ## Open questions
-- **What ends the loan of a volume that's lost?** Only a return does. Until then the volume is listed
-  as a copy and can't be withdrawn, and once it's returned on paper it counts as a spare again.
-- **How long should a returned loan be kept?** It stays in the database for good, with its reader's
-  code, though no route lists it.
+- **Which copy stays when a list has all of a work's copies on the shelf?** The check allows each of
+  them alone, so the ticket's words would withdraw them all, which rule 3 forbids. The list is taken
+  in the order sent, so the last one stays and gets `last_copy`. A library that cares which it keeps
+  should leave that one off the list, or put it last.
 
 ## Rules that must always hold
 1. Readers stand in line in the order that they asked, however many merges follow.
 2. A merge drops no reader. One who was in both lines keeps only the earlier place.
-3. The depot's last copy of a work is never withdrawn, even if it's bound with other works, or two
-   libraries withdraw their copies at the same moment. Only a copy on the shelf is a spare, which
-   means one that's neither out nor withdrawn.
+3. The depot's last copy of a work is never withdrawn, even if it's bound with other works, one list
+   has all of its copies, or two libraries withdraw theirs at the same moment. Only a copy on the
+   shelf is a spare, which means one that's neither out nor withdrawn.
 4. A volume's owner never changes, by a merge or in any other way.
 5. Only its owner withdraws a volume, and only a reader's own library ends their hold, unless a loan
    to that reader serves it.
@@ -31,6 +31,9 @@
     arrive at once at different servers.
 14. A loan ends its own reader's holds on that volume's works, and no others, all together or not at
     all.
+15. A list withdraws only the caller's own volumes, and its reply names exactly those that went. A
+    request that fails withdraws none.
+16. A trial changes nothing, and gives the reply that the real request would have got at that moment.
 
 ## Other rules
 - A reader is a library together with its code for them. Someone with cards at two libraries is two
@@ -57,6 +60,10 @@
 - Librarians can't add or relink volumes, since a made-up copy would let them withdraw the last one.
 - A withdrawal check is answered for the librarian's own library, or for the owner if the depot's
   staff ask. It reserves nothing, and the withdrawal itself checks again.
+- Each volume in a list gets the answer that the check would give once the earlier ones that were
+  allowed had gone. That goes for its `last_copy_of` too. One that's refused holds up no other.
+- A barcode that's in a list twice counts once, at its first position, but twice toward the 500.
+- Only a librarian sends a list, even as a trial. A trial reserves nothing.
 - A withdrawn volume can still be looked up, but isn't a copy. It can't be relinked or moved.
 - A volume that's withdrawn by mistake is added again under a new barcode.
 - A loan is for 28 days of 24 hours, and may take the last copy of the title that it's for.
@@ -67,6 +74,9 @@
   different reader asked before this one asked for this title. That's so even if this reader is
   first in that work's line too, in which case the volume may still be lent for that work.
 - A return restores no hold, and lends to nobody.
+- A volume that's lost on loan stays out, so it's listed as a copy and can't be withdrawn. Staff
+  shouldn't return it on paper, since it would then count as a spare.
+- A returned loan is kept for good, with its reader's code, and no route shows it.
 - A volume that's out is still a copy, in a title's view and for `left_without_copies`. Both views
   give its `due_at`, and nothing about who has it. Its tray can change, but its works can't.
 - A withdrawal's refusals are, in order: `not_owner`, `already_withdrawn`, `on_loan`, `last_copy`.
