@@ -70,9 +70,19 @@ pub fn Candidate.refusal(self, library_id: LibraryId) -> Refusal? {
     }
   }
 
-  if library_id != @owner_id { return :not_owner }
-  if @is_withdrawn { return :already_withdrawn }
-  if @is_on_loan { return :on_loan }
-  if not @last_copy_of().is_empty() { return :last_copy }
+  first_refusal(library_id == @owner_id, @is_withdrawn, @is_on_loan, @last_copy_of())
+}
+
+// The reasons that a volume stays, in order, whether it's asked about alone or in a list.
+pub fn first_refusal(
+  is_owner: Bool,
+  is_withdrawn: Bool,
+  is_on_loan: Bool,
+  last_copy_of: [TitleId],
+) -> Refusal? {
+  if not is_owner { return :not_owner }
+  if is_withdrawn { return :already_withdrawn }
+  if is_on_loan { return :on_loan }
+  if not last_copy_of.is_empty() { return :last_copy }
   none
 }
