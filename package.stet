@@ -11,6 +11,6 @@ limits src/main.stet
 
   // A merge can't write to a volume, and only a merge or a loan touches other libraries' holds.
   only src/volumes may use src/access.volumes_to_shelve
-  only src/withdrawals may use src/access.own_volumes
+  only src/withdrawals, src/withdrawal_lists may use src/access.own_volumes
   only src/merges may use src/access.titles_to_merge, src/access.holds_to_merge
   only src/loans may use src/access.volumes_to_lend, src/access.holds_to_serve, src/access.loans_to_edit

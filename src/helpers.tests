@@ -127,6 +127,19 @@ pub fn send_withdrawal(library: Branch, barcode: Str) -> Reply {
   library.desk.post("/volumes/{barcode}/withdrawal", "")
 }
 
+pub fn list_body(barcodes: [Text], is_trial: Bool = false) -> Text {
+  body = json.object().put("barcodes", barcodes)
+  if is_trial { body.put("is_trial", true).finish() } else { body.finish() }
+}
+
+pub fn send_list(library: Branch, barcodes: [Text], is_trial: Bool = false) -> Reply {
+  library.desk.post("/withdrawals", list_body(barcodes, is_trial))
+}
+
+pub fn withdrawn_in(reply: Reply) -> List<Text> {
+  json.decode<List<Text>>(reply.json_at("withdrawn"))
+}
+
 pub fn loan_body(barcode: Str) -> Text { json.object().put("barcode", barcode).finish() }
 
 pub fn send_loan(title_id: Int, barcode: Str) -> Reply {

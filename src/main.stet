@@ -13,6 +13,7 @@ import server/slots { SlotTable, Slots }
 import ./access { Login, Role }
 import ./database
 import ./libraries
+import ./withdrawal_lists
 import ./withdrawals
 import ./merges
 import ./holds
@@ -37,8 +38,13 @@ claim never uses access.loans_to_edit except [loans.add_loan, loans.take_back]
 claim never uses loans.add_loan except [loans.lend]
 
 // Nor does a librarian have another way to write to a volume.
-claim never uses access.own_volumes except [withdrawals.mark_withdrawn]
+claim never uses access.own_volumes except [
+  withdrawals.mark_withdrawn,
+  withdrawal_lists.mark_withdrawn,
+]
+
 claim never uses withdrawals.mark_withdrawn except [withdrawals.withdraw]
+claim never uses withdrawal_lists.mark_withdrawn except [withdrawal_lists.withdraw_list]
 
 // No route reads a line, with its readers' codes, but the title's view, the merge, a loan and the
 // pulls. A new hold only counts its line.
@@ -59,6 +65,7 @@ fn add_routes(edit router: http.Router<Login>) {
   holds.add_routes(edit router)
   merges.add_routes(edit router)
   withdrawals.add_routes(edit router)
+  withdrawal_lists.add_routes(edit router)
   loans.add_routes(edit router)
   pulls.add_routes(edit router)
   router.health("/healthz", () => true)

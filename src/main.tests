@@ -5,7 +5,8 @@ import server/test_db
 import server/two_worlds
 import ./helpers {
   admin, copies_of, new_cataloger, new_holds, new_library, new_title, new_volume, readers_of,
-  send_contents, send_hold, send_loan, send_merge, send_relink, send_withdrawal, with_server,
+  send_contents, send_hold, send_list, send_loan, send_merge, send_relink, send_return,
+  send_withdrawal, with_server,
 }
 
 with scenarios
@@ -61,6 +62,7 @@ test "no route tells a librarian which code another library's reader has" {
     _ = north.desk.delete("/titles/{b}/holds/bo")
     _ = send_hold(north, b, "bo")
     _ = send_withdrawal(north, "v1")
+    _ = send_list(north, ["v1", "v2"])
   })
 }
 
@@ -84,6 +86,7 @@ test "no route tells a librarian which code another library's borrower has" {
     _ = north.desk.delete("/titles/{b}/holds/bo")
     _ = send_hold(north, b, "bo")
     _ = send_withdrawal(north, "v1")
+    _ = send_list(north, ["v1", "v2"])
   })
 }
 
@@ -96,7 +99,7 @@ test "no route lets a library change another's volumes, readers or records" {
 fn set_up_library(name: Str) -> Customer {
   (library, other) = (new_library(name), new_library("{name}-other"))
   (title, duplicate) = (new_title(library, name), new_title(other, name))
-  for copy_name in ["a", "b", "c"] {
+  for copy_name in ["a", "b", "c", "d"] {
     new_volume("{name}-{copy_name}", library, [title])
     new_volume("{name}-other-{copy_name}", other, [title])
   }
@@ -108,6 +111,7 @@ fn set_up_library(name: Str) -> Customer {
   _ = admin().put("/volumes/{name}-c/tray", `{"tray":"T2"}`)
   _ = send_merge(title, duplicate)
   _ = send_withdrawal(library, "{name}-a")
+  _ = send_list(library, ["{name}-d", "{name}-other-d"])
   _ = library.desk.delete("/titles/{title}/holds/{name}-2")
   _ = library.desk.get("/volumes/{name}-b")
   _ = library.desk.get("/volumes/{name}-b/withdrawal")
@@ -119,7 +123,13 @@ fn set_up_library(name: Str) -> Customer {
     new_holds(borrower, lent, ["{name}-borrower-{at}"])
   }
 
-  for at in 0..3 { _ = send_loan(lent, "{name}-lent-{at}") }
+  for at in 0..4 { _ = send_loan(lent, "{name}-lent-{at}") }
+
+  // The test copies these requests, so leave a loan and a return that would work again.
+  _ = send_return("{name}-lent-2")
+  _ = send_loan(lent, "{name}-lent-2")
+  new_holds(other, lent, ["{name}-borrower-5", "{name}-borrower-6"])
+  _ = send_return("{name}-lent-3")
 
   _ = new_title(library, "{name}-second")
   for list in ["/libraries", "/titles", "/loans"] {

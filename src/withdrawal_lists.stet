@@ -1,0 +1,79 @@
+// A library sends a whole list of volumes to withdraw, or tries one out first.
+import error
+import json { Json }
+import server/db { Tx }
+import server/http
+import server/row_ids
+import server/verbs { Verbs }
+import ./access { Barcode, Librarian, Login, TitleId }
+import ./fields { PathCode }
+import ./weeding { Batch, Listed, Ruling }
+
+pub fn add_routes(edit router: http.Router<Login>) {
+  // 500 barcodes come to nearly 200 KB if a client escapes every character.
+  router.with(http.Options { max_body: 1 << 20 }, group => {
+    group.change("POST /withdrawals", withdraw_list)
+  })
+}
+
+type Barcodes = List<Text> where 1 <= it.size <= 500, "must have 1 to 500 barcodes"
+
+data Request is Json { barcodes: Barcodes, is_trial: Bool = false }
+data Refused is Json { barcode: Text, reason: Text, last_copy_of: List<TitleId>? = none }
+data Report is Json { withdrawn: List<Barcode>, refused: List<Refused> }
+
+// A refusal only has text from the request, and words of ours.
+Report is row_ids.Searchable { skip refused }
+
+fn withdraw_list(librarian: Librarian, edit tx: Tx, request: Request) -> Report {
+  sent = Set.of(request.barcodes).keys()
+  rulings = load_batch(edit tx, sent).decide(librarian.library_id)
+  report = report_on(sent, rulings)
+  if not request.is_trial { mark_withdrawn(edit tx, librarian, report.withdrawn) }
+  report
+}
+
+// Any two writes to volumes conflict, so this keeps the transaction short, with two statements.
+fn load_batch(edit tx: Tx, sent: [Text]) -> Batch {
+  codes = sent.filter_map(text => PathCode.of(text))
+  volumes = tx.all<Listed>("""
+    select volume.barcode, volume.owner_id,
+      volume.withdrawn_at is not null as is_withdrawn, volume.due_at is not null as is_on_loan,
+      array(
+        select link.title_id from {access.links()} link
+        where link.barcode = volume.barcode order by link.position) as title_ids
+    from unnest({codes}::text[]) with ordinality sent (barcode, turn)
+      join {access.volumes()} on volume.barcode = sent.barcode
+    order by sent.turn
+    """)
+  spared = tx.all<TitleId>("""
+    select work.id
+    from (select distinct title_id as id from {access.links()} where barcode = any({codes})) work
+      cross join lateral (
+        select 1 from {access.shelved_links()} shelved
+        where shelved.title_id = work.id and shelved.barcode not in (select unnest({codes}::text[]))
+        limit 1) spare
+    """)
+  Batch { volumes, spared: Set.of(spared) }
+}
+
+fn report_on(sent: [Text], rulings: [Ruling]) -> Report {
+  withdrawn = rulings.filter(ruling => ruling.reason is none).map(ruling => ruling.barcode)
+  Report { withdrawn, refused: sent.filter_map(barcode => refusal_of(barcode, rulings)) }
+}
+
+fn refusal_of(barcode: Str, rulings: [Ruling]) -> Refused? {
+  ruling = rulings.first_where(found => found.barcode.value == barcode)
+    else return Refused { barcode, reason: "unknown_volume" }
+
+  reason = try ruling.reason
+  last_copy_of = if reason == :last_copy { some(ruling.last_copy_of) } else { none }
+  Refused { barcode, reason: reason.name, last_copy_of }
+}
+
+fn mark_withdrawn(edit tx: Tx, librarian: Librarian, barcodes: [Barcode]) {
+  count = tx.execute_and_count("""
+    update {access.own_volumes(librarian)} set withdrawn_at = now() where barcode = any({barcodes})
+    """)
+  if count != barcodes.size { fail error.other("a list's volumes weren't all withdrawn") }
+}

@@ -1,0 +1,54 @@
+import server/scenarios
+import ./helpers {
+  copies_of, new_library, new_title, new_volume, send_list, with_server, withdrawn_in,
+}
+
+with scenarios
+
+test "a list with all of a work's copies leaves the last one sent, and its trial says so" {
+  with_server(() => {
+    north = new_library("North")
+    emma = new_title(north, "Emma")
+    for barcode in ["v1", "v2", "v3"] { new_volume(barcode, north, [emma]) }
+
+    trial = send_list(north, ["v3", "v1", "v2", "v3"], is_trial: true)
+    expect withdrawn_in(trial) == ["v3", "v1"]
+    expect trial.json_at("refused") == `[{"barcode":"v2","reason":"last_copy","last_copy_of":[1]}]`
+    expect copies_of(emma) == ["v1", "v2", "v3"]
+
+    expect send_list(north, ["v3", "v1", "v2", "v3"]).body == trial.body
+    expect copies_of(emma) == ["v2"]
+  })
+}
+
+test "any text that's no volume's barcode is refused as it was sent, and holds up nothing" {
+  with_server(() => {
+    north = new_library("North")
+    emma = new_title(north, "Emma")
+    odd = `{"a,b"}\`
+    for barcode in ["v1", "NULL", odd] { new_volume(barcode, north, [emma]) }
+
+    unknown: List<Text> = ["", "V1", "v1 ", "..", "no such\u{0}thing", "é", "x".repeat(70_000)]
+    reply = send_list(north, unknown + [odd, "NULL"] + unknown)
+    expect withdrawn_in(reply) == [odd, "NULL"]
+    expect reply.json_at("refused")
+      == json.encode(unknown.map(barcode => Refused { barcode, reason: "unknown_volume" }))
+    expect withdrawn_in(send_list(north, unknown)).is_empty() and copies_of(emma) == ["v1"]
+  })
+}
+
+test "a request that may have been meant as a trial withdraws nothing" {
+  with_server(() => {
+    north = new_library("North")
+    emma = new_title(north, "Emma")
+    for barcode in ["v1", "v2"] { new_volume(barcode, north, [emma]) }
+
+    for flag in [`"is_trial":"true"`, `"is_trial":1`, `"is_trial":null`, `"is_trail":true`] {
+      expect north.desk.post("/withdrawals", `{"barcodes":["v1"],` + flag + "}").status() == 400
+    }
+
+    expect copies_of(emma) == ["v1", "v2"]
+    _ = north.desk.post("/withdrawals", `{"barcodes":["v1"],"is_trial":false}`)
+    expect copies_of(emma) == ["v2"]
+  })
+}
