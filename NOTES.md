@@ -63,7 +63,8 @@
 - Each volume in a list gets the answer that the check would give once the earlier ones that were
   allowed had gone. That goes for its `last_copy_of` too. One that's refused holds up no other.
 - A barcode that's in a list twice counts once, at its first position, but twice toward the 500.
-- Only a librarian sends a list, even as a trial. A trial reserves nothing.
+- Only a librarian sends a list, even as a trial. A trial reserves nothing, not even its
+  `Idempotency-Key`, so a repeat is answered afresh. A key that a write has used gets `key_reused`.
 - A withdrawn volume can still be looked up, but isn't a copy. It can't be relinked or moved.
 - A volume that's withdrawn by mistake is added again under a new barcode.
 - A loan is for 28 days of 24 hours, and may take the last copy of the title that it's for.

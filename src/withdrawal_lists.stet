@@ -29,7 +29,13 @@ fn withdraw_list(librarian: Librarian, edit tx: Tx, request: Request) -> Report 
   sent = Set.of(request.barcodes).keys()
   rulings = load_batch(edit tx, sent).decide(librarian.library_id)
   report = report_on(sent, rulings)
-  if not request.is_trial { mark_withdrawn(edit tx, librarian, report.withdrawn) }
+  if request.is_trial {
+    // Or its idempotency key would be saved, and a repeat would get this reply once it's stale.
+    tx.rollback()
+  } else {
+    mark_withdrawn(edit tx, librarian, report.withdrawn)
+  }
+
   report
 }
 

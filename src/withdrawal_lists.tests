@@ -1,6 +1,7 @@
 import server/scenarios
 import ./helpers {
-  copies_of, new_library, new_title, new_volume, send_list, with_server, withdrawn_in,
+  Branch, copies_of, new_library, new_title, new_volume, refusal, send_list, with_server,
+  withdrawn_in,
 }
 
 with scenarios
@@ -50,5 +51,21 @@ test "a request that may have been meant as a trial withdraws nothing" {
     expect copies_of(emma) == ["v1", "v2"]
     _ = north.desk.post("/withdrawals", `{"barcodes":["v1"],"is_trial":false}`)
     expect copies_of(emma) == ["v2"]
+  })
+}
+
+test "a trial doesn't use up its idempotency key, and is answered afresh each time" {
+  with_server(() => {
+    north = new_library("North")
+    emma = new_title(north, "Emma")
+    new_volume("v1", north, [emma])
+    keyed = Branch { ..north, desk: north.desk.with_header("idempotency-key", "k") }
+    expect withdrawn_in(send_list(keyed, ["v1"], is_trial: true)).is_empty()
+
+    new_volume("v2", north, [emma])
+    expect withdrawn_in(send_list(keyed, ["v1"], is_trial: true)) == ["v1"]
+    for _ in 0..2 { expect withdrawn_in(send_list(keyed, ["v1"])) == ["v1"] }
+    expect copies_of(emma) == ["v2"]
+    expect refusal(send_list(keyed, ["v1"], is_trial: true)) == "409 key_reused"
   })
 }
