@@ -52,9 +52,13 @@ fn load_batch(edit tx: Tx, sent: [Text]) -> Batch {
       join {access.volumes()} on volume.barcode = sent.barcode
     order by sent.turn
     """)
+
+  // Postgres can take minutes over a `distinct` if it has guessed far too few rows.
+  var works = Set<TitleId>()
+  for volume in volumes { works.extend(volume.title_ids) }
   spared = tx.all<TitleId>("""
     select work.id
-    from (select distinct title_id as id from {access.links()} where barcode = any({codes})) work
+    from unnest({works.keys()}::bigint[]) work (id)
       cross join lateral (
         select 1 from {access.shelved_links()} shelved
         where shelved.title_id = work.id and shelved.barcode not in (select unnest({codes}::text[]))
