@@ -62,6 +62,8 @@
   staff ask. It reserves nothing, and the withdrawal itself checks again.
 - Each volume in a list gets the answer that the check would give once the earlier ones that were
   allowed had gone. That goes for its `last_copy_of` too. One that's refused holds up no other.
+- If the database's answer to a list's commit is lost, the list has gone whole or not at all, and
+  the reply is a 504, or a 503 that says so. A retry with its `Idempotency-Key` tells which went.
 - A barcode that's in a list twice counts once, at its first position, but twice toward the 500.
 - Only a librarian sends a list, even as a trial. A trial reserves nothing, not even its
   `Idempotency-Key`, so a repeat is answered afresh. A key that a write has used gets `key_reused`.

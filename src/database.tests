@@ -71,6 +71,16 @@ test "a withdrawn volume can't be put back or moved, and is no spare for the las
   })
 }
 
+test "one statement can't withdraw every copy, even if the rules are checked before the commit" {
+  with_server(() => {
+    north = new_library("North")
+    a = new_title(north, "A")
+    for barcode in ["v1", "v2"] { new_volume(barcode, north, [a]) }
+    expect outcome_of(["update volume set withdrawn_at = now()", "set constraints all immediate"])
+      .contains("last_copy_stays")
+  })
+}
+
 test "a volume can't be replaced by one with its barcode and another owner" {
   with_server(() => {
     (north, _) = (new_library("North"), new_library("South"))

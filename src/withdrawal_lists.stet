@@ -86,4 +86,8 @@ fn mark_withdrawn(edit tx: Tx, librarian: Librarian, barcodes: [Barcode]) {
     update {access.own_volumes(librarian)} set withdrawn_at = now() where barcode = any({barcodes})
     """)
   if count != barcodes.size { fail error.other("a list's volumes weren't all withdrawn") }
+
+  // The database's rules are slow on many copies of the same works. If time ran out while they were
+  // checked in the commit, the request would fail without knowing whether the volumes had gone.
+  _ = tx.execute_and_count("set constraints all immediate")
 }

@@ -69,3 +69,27 @@ test "a trial doesn't use up its idempotency key, and is answered afresh each ti
     expect refusal(send_list(keyed, ["v1"], is_trial: true)) == "409 key_reused"
   })
 }
+
+test "whatever fails, a list goes whole or not at all, and its retry gets the same reply" {
+  set_time_limit(5m)
+  with_server(() => {
+    north = new_library("North")
+    emma = new_title(north, "Emma")
+    barcodes: List<Text> = ["v1", "v2", "v3"]
+    for barcode in barcodes { new_volume(barcode, north, [emma]) }
+
+    keyed = Branch { ..north, desk: north.desk.with_header("idempotency-key", "k") }
+    first = simulate(() => send_list(keyed, barcodes))
+    has_gone = copies_of(emma) != barcodes
+    if has_gone { expect copies_of(emma) == ["v3"] }
+
+    // If the answer to its commit is lost, the server can't tell, and says so or times out.
+    if first.end is :status(status) and status != 504 and not first.contains("may have been done") {
+      expect has_gone == (status == 200)
+    }
+
+    retry = send_list(keyed, barcodes)
+    expect withdrawn_in(retry) == ["v1", "v2"] and copies_of(emma) == ["v3"]
+    expect send_list(keyed, barcodes).body == retry.body
+  })
+}
