@@ -6,8 +6,8 @@ import tasks
 import server/scenarios { Reply }
 import ./helpers {
   Branch, admin, column, library_names, new_library, new_title, new_volume, readers_seen,
-  send_contents, send_hold, send_library, send_loan, send_merge, send_relink, send_rename,
-  send_return, send_withdrawal, volume_body, with_server,
+  send_contents, send_hold, send_library, send_list, send_loan, send_merge, send_relink,
+  send_rename, send_return, send_withdrawal, volume_body, with_server,
 }
 
 with scenarios
@@ -21,6 +21,7 @@ type Code = ann | bo
 type Book = v1 | v2 | v3 | v4 | v5
 type Tray = upper | lower
 type Contents = List<Record> where 1 <= it.size <= 5
+type Books = List<Book> where it.size <= 6
 
 // Ways to write a library's name. Those with the same `meaning` are one name.
 table Spelling  | written: Str             | meaning: Str {
@@ -141,10 +142,15 @@ type Step =
   | relink(Book, Record, Record)
   | bind(Book, Contents)
   | withdraw(Book, Library)
+  | withdraw_list(Books, Library)
+  | try_list(Books, Library)
   | lend(Record, Book)
   | take_back(Book)
   | add_library(Spelling)
   | rename(Library, Spelling)
+
+data Refused is json.Json { barcode: Text, reason: Text, last_copy_of: List<Int>? = none }
+data Report is json.Json { withdrawn: List<Text>, refused: List<Refused> }
 
 // What a step's reply says.
 type Outcome =
@@ -153,6 +159,7 @@ type Outcome =
   | merged(id: Int, dropped_holds: Int)
   | relinked(left_without_copies: List<Int>)
   | lent(library_id: Int, reader: Text, title_id: Int, served_holds: Int)
+  | weeded(Report)
   | not_found
   | refused(status: Int, code: Text)
 
@@ -204,6 +211,11 @@ fn Model.apply(edit self, step: Step) -> Outcome {
       @volumes[Int(book)].is_withdrawn = true
       :done(200)
     }
+    :withdraw_list(books, library) => @withdraw_list(books, library)
+    :try_list(books, library) => {
+      var rehearsal = copy self
+      rehearsal.withdraw_list(books, library)
+    }
     :lend(record, book) => @lend(record, book)
     :take_back(book) => {
       if Int(book) >= @volumes.size { return :not_found }
@@ -218,6 +230,30 @@ fn Model.apply(edit self, step: Step) -> Outcome {
       @set_names(names, :done(200))
     }
   }
+}
+
+// The library checks and withdraws the volumes one at a time.
+fn Model.withdraw_list(edit self, books: [Book], library: Library) -> Outcome {
+  if books.is_empty() { return :done(400) }
+
+  var report = Report { withdrawn: [], refused: [] }
+  for at, book in books {
+    if books[..at].has(book) { continue }
+    volume = @volumes.get(Int(book)) else {
+      report.refused.push(Refused { barcode: book.name, reason: "unknown_volume" })
+      continue
+    }
+
+    if @why_it_stays(volume, library) is some(reason) {
+      works = if reason == "last_copy" { some(@last_copy_of(volume).map(id_of)) } else { none }
+      report.refused.push(Refused { barcode: book.name, reason, last_copy_of: works })
+    } else {
+      @volumes[Int(book)].is_withdrawn = true
+      report.withdrawn.push(book.name)
+    }
+  }
+
+  :weeded(report)
 }
 
 fn Model.lend(edit self, record: Record, book: Book) -> Outcome {
@@ -302,6 +338,8 @@ fn send(step: Step, branches: [Branch]) -> Outcome {
     :relink(book, wrong, right) => send_relink(book.name, id_of(wrong), id_of(right))
     :bind(book, records) => send_contents(book.name, records.map(id_of))
     :withdraw(book, library) => send_withdrawal(branches[Int(library)], book.name)
+    :withdraw_list(books, library) | :try_list(books, library) =>
+      send_list(branches[Int(library)], books.map(book => "{book}"), step is :try_list(_, _))
     :lend(record, book) => send_loan(id_of(record), book.name)
     :take_back(book) => send_return(book.name)
     :add_library(name) => send_library(name.written)
@@ -322,6 +360,7 @@ fn outcome_of(step: Step, reply: Reply) -> Outcome {
       reply.int_at("title_id"),
       reply.int_at("served_hold_ids.size"),
     )
+    (:withdraw_list(_, _) | :try_list(_, _), 200) => :weeded(json.decode<Report>(reply.body))
     (_, 404) => :not_found
     (_, 403 | 409 | 422) => :refused(reply.status(), reply.text_at("code"))
     (_, status) => :done(status)
@@ -493,6 +532,26 @@ fn desk_step(model: Model, edit rng: random.Rng) -> Step {
   }
 }
 
+// Few generated lists have a work's last two copies. So these runs bind the volumes at random, lend
+// one, and then have each library try and send most of them in a random order.
+test "the server agrees with the model on lists whose volumes share works" {
+  set_time_limit(10m)
+  var rng = random.new(each(0..24)), steps: List<Step> = [:add_v5(:north, [:a])]
+  for book in Book.all {
+    steps.push(:bind(book, List.filled_by(1 + rng.below(3), _ => Record.all[rng.below(4)])))
+  }
+
+  steps.push(:lend(:a, Book.all[rng.below(5)]))
+  for library in Library.all {
+    var books: List<Book> = copy Book.all
+    rng.shuffle(edit books)
+    books.truncate(4 + rng.below(2))
+    steps += [:try_list(books, library), :withdraw_list(books, library)]
+  }
+
+  expect_steps_to_match([from_north(:ann, :a)], steps)
+}
+
 fn expect_steps_to_match(waiting: [Request], steps: [Step]) {
   with_server(() => {
     var model = Model {}
@@ -557,6 +616,24 @@ test "a loan or a return and another step act as the model does, in one order or
   set_time_limit(10m)
   (one, other) = loan_races[each(0..loan_races.size)]
   expect_race_to_match(one, other, first: :lend(:a, :v1))
+}
+
+// As above, once North has a second copy of c. It may then withdraw v1, and one of v3 and v5.
+const list_races: List<(Step, Step)> = [
+  (:withdraw_list([:v1, :v3], :north), :withdraw_list([:v2, :v4], :south)),
+  (:withdraw_list([:v1, :v3, :v5], :north), :withdraw_list([:v5, :v3, :v1], :north)),
+  (:withdraw_list([:v1, :v3], :north), :withdraw(:v5, :north)),
+  (:withdraw_list([:v1, :v3], :north), :lend(:b, :v2)),
+  (:withdraw_list([:v1, :v3], :north), :lend(:a, :v1)),
+  (:withdraw_list([:v1, :v3], :north), :relink(:v5, :c, :d)),
+  (:withdraw_list([:v3, :v5], :north), :merge(:d, :c)),
+  (:try_list([:v1, :v3], :north), :withdraw_list([:v5, :v1], :north)),
+]
+
+test "a list and another step act as the model does, in one order or the other" {
+  set_time_limit(10m)
+  (one, other) = list_races[each(0..list_races.size)]
+  expect_race_to_match(one, other, first: :add_v5(:north, [:c]))
 }
 
 // Every step that could add the same link or hold as a merge of b into d: each other merge, and
