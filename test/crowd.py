@@ -251,6 +251,53 @@ def the_largest_loan(library, desk):
     assert all(pull["barcode"] != barcode for pull in list_all(ADMIN, "/pulls"))
 
 
+def two_libraries_send_the_longest_lists_at_once(library, desk):
+    other, other_desk = add_library("Weeders")
+    titles = together(lambda n: add_title(library, f"weeded-{n}"), range(500))
+
+    # JSON escapes each quote, so one of these lists is over the other routes' 64 KiB.
+    digits = str.maketrans("01", '"\\')
+    ours, theirs = [[f"{start + n:064b}".translate(digits) for n in range(500)] for start in (0, 500)]
+    for owner, barcodes in [(library, ours), (other, theirs)]:
+        for barcode, title in zip(barcodes, titles):
+            add_volume(barcode, owner, [title])
+
+    trial = call(desk, "POST", "/withdrawals", {"barcodes": ours, "is_trial": True})
+    assert trial == {"withdrawn": ours, "refused": []}
+
+    def weed(n):
+        token, barcodes = [(desk, ours), (other_desk, theirs)][n // 4]
+        body = {"barcodes": barcodes[::-1] if n % 2 else barcodes}
+        status, reply = send(token, "POST", "/withdrawals", body, PORTS[n % 2])
+        assert status == 200, (status, reply)
+        return reply
+
+    replies = together(weed, range(8))
+    assert sorted(len(reply["withdrawn"]) for reply in replies) == [0] * 7 + [500]
+    reasons = sorted(item["reason"] for reply in replies for item in reply["refused"])
+    assert reasons == ["already_withdrawn"] * 1500 + ["last_copy"] * 2000
+
+    gone = {barcode for reply in replies for barcode in reply["withdrawn"]}
+    for title, *pair in zip(titles, ours, theirs):
+        copies = call(desk, "GET", f"/titles/{title}")["copies"]
+        assert [copy["barcode"] for copy in copies] == list(set(pair) - gone)
+
+
+def a_list_goes_while_other_volumes_arrive(library, desk):
+    title, other = add_title(library, "overstocked"), add_title(library, "arriving")
+    barcodes = [f"overstocked-{n}" for n in range(500)]
+    for barcode in barcodes:
+        add_volume(barcode, library, [title])
+
+    with ThreadPoolExecutor(1) as pool:
+        weeding = pool.submit(call, desk, "POST", "/withdrawals", {"barcodes": barcodes})
+        while not weeding.done():
+            add_volume(secrets.token_hex(8), library, [other])
+
+    refused = [{"barcode": barcodes[-1], "reason": "last_copy", "last_copy_of": [title]}]
+    assert weeding.result() == {"withdrawn": barcodes[:-1], "refused": refused}
+
+
 def wait_until_up(port):
     for _ in range(300):
         try:
@@ -301,5 +348,7 @@ if __name__ == "__main__":
         every_copy_is_lent_twice_and_withdrawn_at_once,
         two_loans_at_once_leave_an_earlier_reader_a_copy,
         the_largest_loan,
+        two_libraries_send_the_longest_lists_at_once,
+        a_list_goes_while_other_volumes_arrive,
         slow_searches_hold_up_no_reader,
     ])
