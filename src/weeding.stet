@@ -29,10 +29,46 @@ pub data Ruling { barcode: Barcode, reason: Refusal?, last_copy_of: List<TitleId
 
 // Returns a ruling for each volume, in their order.
 pub fn Batch.decide(self, library_id: LibraryId) -> List<Ruling> {
+  claim result.size == @volumes.size
+  claim every at in 0..result.size { is_explained(result[at], @volumes[at], library_id) }
+
+  // A volume is the last copy of exactly those of its works that have no spare when its turn comes.
+  claim every at in 0..result.size {
+    every id: TitleId {
+      result[at].last_copy_of.has(id)
+        == (@volumes[at].title_ids.has(id) and not @has_spare(result, at, id))
+    }
+  }
+
+  // Once the whole list has gone, each work of each volume that went can still be read.
+  claim every at in 0..result.size {
+    if result[at].reason is none {
+      every id in @volumes[at].title_ids { @is_kept(result, result.size, id) }
+    }
+  }
+
   last_turns = @last_turns()
   var safe = copy @spared  // The works with a copy that's known to stay on the shelf.
   var rulings = List<Ruling>()
   for turn, volume in @volumes {
+    invariant rulings.size == turn
+    invariant every id: TitleId { safe.has(id) == @is_kept(rulings, turn, id) }
+    invariant every at in 0..turn { is_explained(rulings[at], @volumes[at], library_id) }
+    invariant every at in 0..turn {
+      every id: TitleId {
+        rulings[at].last_copy_of.has(id)
+          == (@volumes[at].title_ids.has(id) and not @has_spare(rulings, at, id))
+      }
+    }
+
+    invariant every at in 0..turn {
+      if rulings[at].reason is none {
+        every id in @volumes[at].title_ids {
+          safe.has(id) or (last_turns.get(id) is some(last) and last >= turn)
+        }
+      }
+    }
+
     last_copy_of = volume.title_ids.filter(id => {
       not safe.has(id) and not (last_turns.get(id) is some(last) and last > turn)
     })
@@ -46,8 +82,49 @@ pub fn Batch.decide(self, library_id: LibraryId) -> List<Ruling> {
   rulings
 }
 
+// True if the ruling is for this volume, and gives the first reason that applies to it.
+spec fn is_explained(ruling: Ruling, volume: Listed, library_id: LibraryId) -> Bool {
+  is_own = volume.owner_id == library_id
+  is_free = is_own and not volume.is_withdrawn and not volume.is_on_loan
+  ruling.barcode == volume.barcode and match ruling.reason {
+    some(:not_owner) => not is_own
+    some(:already_withdrawn) => is_own and volume.is_withdrawn
+    some(:on_loan) => is_own and not volume.is_withdrawn and volume.is_on_loan
+    some(:last_copy) => is_free and not ruling.last_copy_of.is_empty()
+    none => is_free and ruling.last_copy_of.is_empty()
+  }
+}
+
+spec fn Batch.shelves(self, at: Int, id: TitleId) -> Bool {
+  @volumes.get(at) is some(volume)
+    and not volume.is_withdrawn
+    and not volume.is_on_loan
+    and volume.title_ids.has(id)
+}
+
+// True if the work has a copy on the shelf that isn't in the list, or was refused before this turn.
+spec fn Batch.is_kept(self, rulings: [Ruling], turn: Int, id: TitleId) -> Bool {
+  @spared.has(id) or any at in 0..turn {
+    @shelves(at, id) and at < rulings.size and rulings[at].reason is not none
+  }
+}
+
+spec fn Batch.has_spare(self, rulings: [Ruling], turn: Int, id: TitleId) -> Bool {
+  @is_kept(rulings, turn, id) or any later in turn + 1..@volumes.size { @shelves(later, id) }
+}
+
 // For each work, the position of the last volume in the list that has it on the shelf.
 fn Batch.last_turns(self) -> Map<TitleId, Int> {
+  claim every id: TitleId {
+    if result.get(id) is some(last) { @shelves(last, id) }
+  }
+
+  claim every at in 0..@volumes.size {
+    every id: TitleId {
+      if @shelves(at, id) { result.get(id) is some(last) and last >= at }
+    }
+  }
+
   var turns = Map<TitleId, Int>()
   for turn, volume in @volumes {
     if not volume.is_shelved() { continue }

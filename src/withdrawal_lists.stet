@@ -26,6 +26,19 @@ data Report is Json { withdrawn: List<Barcode>, refused: List<Refused> }
 Report is row_ids.Searchable { skip refused }
 
 fn withdraw_list(librarian: Librarian, edit tx: Tx, request: Request) -> Report {
+  // The reply names what the rule lets the caller's library take, whether or not this is a trial.
+  claim if succeeds {
+    last load_batch returned batch
+      and is_permitted(result.withdrawn, batch.decide(librarian.library_id))
+  }
+
+  // A trial withdraws nothing, and a real list withdraws exactly what its reply names.
+  claim if request.is_trial { mark_withdrawn never called }
+  claim mark_withdrawn.calls.size <= 1
+  claim if succeeds and not request.is_trial {
+    mark_withdrawn(barcodes: result.withdrawn) returned _
+  }
+
   sent = Set.of(request.barcodes).keys()
   rulings = load_batch(edit tx, sent).decide(librarian.library_id)
   report = report_on(sent, rulings)
@@ -37,6 +50,14 @@ fn withdraw_list(librarian: Librarian, edit tx: Tx, request: Request) -> Report 
   }
 
   report
+}
+
+// True if these are exactly the volumes that were ruled free to go.
+spec fn is_permitted(barcodes: [Barcode], rulings: [Ruling]) -> Bool {
+  every barcode: Barcode {
+    barcodes.has(barcode)
+      == any ruling in rulings { ruling.barcode == barcode and ruling.reason is none }
+  }
 }
 
 // Any two writes to volumes conflict, so this keeps the transaction short, with two statements.
