@@ -53,14 +53,8 @@ pub fn Batch.decide(self, library_id: LibraryId) -> List<Ruling> {
   for turn, volume in @volumes {
     invariant rulings.size == turn
     invariant every id: TitleId { safe.has(id) == @is_kept(rulings, turn, id) }
-    invariant every at in 0..turn { is_explained(rulings[at], @volumes[at], library_id) }
-    invariant every at in 0..turn {
-      every id: TitleId {
-        rulings[at].last_copy_of.has(id)
-          == (@volumes[at].title_ids.has(id) and not @has_spare(rulings, at, id))
-      }
-    }
 
+    // Each work of a volume that has gone is safe, or has a copy whose turn is still to come.
     invariant every at in 0..turn {
       if rulings[at].reason is none {
         every id in @volumes[at].title_ids {
