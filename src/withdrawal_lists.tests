@@ -1,4 +1,5 @@
 import server/scenarios
+import server/test_db
 import ./helpers {
   Branch, copies_of, new_library, new_title, new_volume, refusal, send_list, with_server,
   withdrawn_in,
@@ -91,5 +92,17 @@ test "whatever fails, a list goes whole or not at all, and its retry gets the sa
     retry = send_list(keyed, barcodes)
     expect withdrawn_in(retry) == ["v1", "v2"] and copies_of(emma) == ["v3"]
     expect send_list(keyed, barcodes).body == retry.body
+  })
+}
+
+// The database has no such volume, so only a slip in the query could lead here.
+test "a listed volume whose works can't be found is an error, and isn't free to go" {
+  with_server(() => {
+    with db.Pool = db.new_pool(), db.Db = test_db.of_scene() {
+      expect db.all<Listed>("""
+        select 'v1' as barcode, 1 as owner_id, false as is_withdrawn, false as is_on_loan,
+          array[]::bigint[] as title_ids
+        """) fails error.Error { status: 500, .. }
+    }
   })
 }
