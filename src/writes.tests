@@ -1,9 +1,10 @@
 // No write is carried out while its query or its body is ignored.
 import json
 import server/scenarios { TestClient }
+import server/test_db
 import ./helpers {
   Branch, admin, list_body, loan_body, new_cataloger, new_holds, new_library, new_title, new_volume,
-  send_list, with_server, withdrawn_in,
+  send_list, volume_body, with_server, withdrawn_in,
 }
 
 with scenarios
@@ -49,5 +50,82 @@ test "a trial that's asked for in the wrong place is refused, and changes nothin
         .put("last_copy_of", [c])
         .finish()
     expect reply.int_at("refused.size") == 1
+  })
+}
+
+// A request that the depot would carry out. `body` is empty if its route takes none.
+data Write { by: TestClient, method: Str, route: Str, path: Str, body: Text = "" }
+
+fn Write.status(self, query: Str, body: Str) -> Int {
+  @by.call(@method, "{@path}{query}", body).status()
+}
+
+// One for each route that writes. Each works once those before it have been made.
+fn every_write(depot: Depot) -> List<Write> {
+  (staff, desk) = (admin(), depot.north.desk)
+  record = `{"library_id":1,"record_number":"D","name":"D"}`
+  relink = `{"from_title_id":4,"to_title_id":2}`
+  writes: List<(TestClient, Str, Str, Str, Text)> = [
+    (staff, "POST", "/libraries", "/libraries", `{"name":"East"}`),
+    (staff, "PUT", "/libraries/:id/name", "/libraries/3/name", `{"name":"West"}`),
+    (staff, "POST", "/accounts", "/accounts", `{"name":"Di","role":"admin"}`),
+    (staff, "POST", "/accounts/:id/token", "/accounts/5/token", ""),
+    (staff, "DELETE", "/accounts/:id/token", "/accounts/5/token", ""),
+    (desk, "POST", "/titles", "/titles", record),
+    (staff, "POST", "/volumes", "/volumes", volume_body("N2", 1, [1])),
+    (staff, "PUT", "/volumes/:barcode*/tray", "/volumes/N2/tray", `{"tray":"T2"}`),
+    (staff, "PUT", "/volumes/:barcode*/titles", "/volumes/N2/titles", `{"title_ids":[4]}`),
+    (staff, "POST", "/volumes/:barcode*/relink", "/volumes/N2/relink", relink),
+    (staff, "POST", "/titles/:id/merge", "/titles/1/merge", `{"duplicate_id":2}`),
+    (desk, "POST", "/titles/:id/holds", "/titles/1/holds", `{"reader":"ann"}`),
+    (desk, "POST", "/titles/:id/holds", "/titles/1/holds", `{"reader":"bo"}`),
+    (desk, "DELETE", "/titles/:id/holds/:reader*", "/titles/1/holds/ann", ""),
+    (staff, "POST", "/titles/:id/loans", "/titles/1/loans", loan_body("S1")),
+    (staff, "POST", "/volumes/:barcode*/return", "/volumes/S1/return", ""),
+    (desk, "POST", "/volumes/:barcode*/withdrawal", "/volumes/N1/withdrawal", ""),
+    (desk, "POST", "/withdrawals", "/withdrawals", list_body(["M1"])),
+  ]
+  writes.map(((by, method, route, path, body)) => Write { by, method, route, path, body })
+}
+
+fn saved_rows() -> List<List<Text?>> {
+  test_db.rows("""
+    select library::text from library union all select account::text from account
+    union all select title::text from title union all select volume::text from volume
+    union all select volume_title::text from volume_title
+    union all select hold::text from hold union all select loan::text from loan order by 1
+    """)
+}
+
+test "every write refuses any query, and any part of a body that it wouldn't read" {
+  set_time_limit(5m)
+  nothing = each("", `{}`, " \{ }\n")
+  with_server(() => {
+    writes = every_write(new_depot())
+
+    // A route that's added later has to join the list.
+    for (method, route) in scenarios.served_routes() {
+      expect method == "GET" or writes.any(write => write.method == method and write.route == route)
+    }
+
+    for write in writes {
+      before = saved_rows()
+      for query in ["?dry_run=1", "?x", "?x=", "?=", "?&limit=1", "?%78"] {
+        expect write.status(query, write.body) == 400
+      }
+
+      unread: List<Text> = if write.body.is_empty() {
+        [`{"x":null}`, "[]", "null", `""`, "x=1", `{}{}`]
+      } else {
+        [`{"x":null,` + write.body[1..], write.body + `{}`]
+      }
+
+      for body in unread { expect write.status("", body) == 400 }
+      expect saved_rows() == before
+
+      // A question mark alone has no parameter after it.
+      expect write.status("?", if write.body.is_empty() { nothing } else { write.body[..] }) < 300
+      expect saved_rows() != before
+    }
   })
 }
