@@ -34,6 +34,7 @@
 15. A list withdraws only the caller's own volumes, and its reply names exactly those that went. A
     request that fails withdraws none.
 16. A trial changes nothing, and gives the reply that the real request would have got at that moment.
+17. No write is carried out while its query or its body is ignored.
 
 ## Other rules
 - A reader is a library together with its code for them. Someone with cards at two libraries is two
@@ -65,6 +66,8 @@
 - If the database's answer to a list's commit is lost, the list has gone whole or not at all, and
   the reply is a 504, or a 503 that says so. A retry with its `Idempotency-Key` tells which went.
 - A barcode that's in a list twice counts once, at its first position, but twice toward the 500.
+- A write's 400 for a query or an unwanted body comes where a misspelled field's would, after 401 and
+  403. A `?` with no parameter after it is no query, and `{}` may have whitespace.
 - Only a librarian sends a list, even as a trial. A trial reserves nothing, not even its
   `Idempotency-Key`, so a repeat is answered afresh. A key that a write has used gets `key_reused`.
 - A withdrawn volume can still be looked up, but isn't a copy. It can't be relinked or moved.

@@ -10,14 +10,15 @@ import server/verbs { Verbs }
 import ./access { Admin, LibraryId, Login, Role }
 import ./fields { Name, Paging }
 import ./libraries
+import ./writes
 
 pub fn add_routes(edit router: http.Router<Login>) {
-  router.change("POST /accounts", add_account)
+  writes.add(edit router, "POST /accounts", add_account)
   router.read("GET /accounts", list_accounts)
 
   // A token is never stored, so a retry can't be sent the same one. It gets a new one.
-  router.change("POST /accounts/:id/token", replace_token, key: :ignored)
-  router.change("DELETE /accounts/:id/token", revoke_token)
+  writes.add(edit router, "POST /accounts/:id/token", replace_token, key: :ignored)
+  writes.add(edit router, "DELETE /accounts/:id/token", revoke_token)
 }
 
 data NewAccount is Json { name: Name, role: Role, library_id: LibraryId? }

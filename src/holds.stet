@@ -4,15 +4,15 @@ import json { Json }
 import server/db { Tx }
 import server/http { Created, WithSlashes }
 import server/row
-import server/verbs { Verbs }
 import ./access { HoldId, Librarian, LibraryId, Login, Member, TitleId }
 import ./fields { PathCode }
 import ./lines { Hold }
 import ./titles
+import ./writes
 
 pub fn add_routes(edit router: http.Router<Login>) {
-  router.change("POST /titles/:id/holds", place_hold)
-  router.change("DELETE /titles/:id/holds/:reader*", end_hold)
+  writes.add(edit router, "POST /titles/:id/holds", place_hold)
+  writes.add(edit router, "DELETE /titles/:id/holds/:reader*", end_hold)
 }
 
 // A hold, with where it stands in its line. The first place is 1.

@@ -9,11 +9,12 @@ import server/row
 import server/verbs { Verbs }
 import ./access { Admin, LibraryId, Login }
 import ./fields { Name, Paging }
+import ./writes
 
 pub fn add_routes(edit router: http.Router<Login>) {
-  router.change("POST /libraries", add_library)
+  writes.add(edit router, "POST /libraries", add_library)
   router.read("GET /libraries", list_libraries)
-  router.change("PUT /libraries/:id/name", rename_library)
+  writes.add(edit router, "PUT /libraries/:id/name", rename_library)
 }
 
 pub data Library is Json, Row { id: LibraryId, name: Text }

@@ -14,10 +14,11 @@ import ./lending { Offer, Refusal, Request }
 import ./lines { Hold }
 import ./titles
 import ./volumes { Volume, VolumeView }
+import ./writes
 
 pub fn add_routes(edit router: http.Router<Login>) {
-  router.change("POST /titles/:id/loans", lend)
-  router.change("POST /volumes/:barcode*/return", take_back)
+  writes.add(edit router, "POST /titles/:id/loans", lend)
+  writes.add(edit router, "POST /volumes/:barcode*/return", take_back)
   router.query("GET /loans", list_loans)
 }
 

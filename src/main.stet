@@ -9,6 +9,7 @@ import system
 import server/config
 import server/db { Db }
 import server/http
+import server/kept_replies
 import server/slots { SlotTable, Slots }
 import ./access { Login, Role }
 import ./database
@@ -24,6 +25,7 @@ import ./title_view
 import ./volumes
 import ./titles
 import ./accounts
+import ./writes
 
 // No route gets round the merge's claims, by another way to other libraries' holds.
 claim never uses access.holds_to_merge except [merges.drop_holds, merges.move_holds]
@@ -55,6 +57,9 @@ claim never uses holds.line_of except [title_view.show_title, merges.move_line]
 // Only the two routes that check a name can write to a library.
 claim never uses access.libraries_to_edit except [libraries.add_library, libraries.rename_library]
 
+// Every write is of the one kind that refuses what its handler wouldn't read.
+claim never uses http.Router.writes except [writes.add]
+
 fn add_routes(edit router: http.Router<Login>) {
   libraries.add_routes(edit router)
   accounts.add_routes(edit router)
@@ -68,6 +73,7 @@ fn add_routes(edit router: http.Router<Login>) {
   withdrawal_lists.add_routes(edit router)
   loans.add_routes(edit router)
   pulls.add_routes(edit router)
+  kept_replies.delete_when_expired(edit router)
   router.health("/healthz", () => true)
 }
 

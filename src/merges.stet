@@ -4,16 +4,16 @@ import error
 import json { Json }
 import server/db { Tx }
 import server/http
-import server/verbs { Verbs }
 import ./access { Cataloger, HoldId, Login, TitleId }
 import ./holds
 import ./lines { Hold }
 import ./titles
+import ./writes
 
 pub fn add_routes(edit router: http.Router<Login>) {
   // A large merge may lose a few tries to other writes, before they're made to wait for it.
   router.with(http.Options { time_limit: 2m }, group => {
-    group.change("POST /titles/:id/merge", merge)
+    writes.add(edit group, "POST /titles/:id/merge", merge)
   })
 }
 

@@ -3,14 +3,14 @@ import error
 import json { Json }
 import server/db { Tx }
 import server/http { WithSlashes }
-import server/verbs { Verbs }
 import ./access { Cataloger, Login, TitleId }
 import ./titles
 import ./volumes { Contents, Volume, VolumeView }
+import ./writes
 
 pub fn add_routes(edit router: http.Router<Login>) {
-  router.change("POST /volumes/:barcode*/relink", relink)
-  router.change("PUT /volumes/:barcode*/titles", set_contents)
+  writes.add(edit router, "POST /volumes/:barcode*/relink", relink)
+  writes.add(edit router, "PUT /volumes/:barcode*/titles", set_contents)
 }
 
 // A correction can show that the depot has no copy of a work. That's reported, and not refused.

@@ -11,9 +11,10 @@ import server/verbs { Verbs }
 import ./access { LibraryId, Login, Member, TitleId }
 import ./fields { Code, Heading, Paging }
 import ./libraries
+import ./writes
 
 pub fn add_routes(edit router: http.Router<Login>) {
-  router.change("POST /titles", add_title)
+  writes.add(edit router, "POST /titles", add_title)
   router.read("GET /titles", search_titles)
 }
 

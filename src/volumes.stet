@@ -10,11 +10,12 @@ import ./fields { Code, PathCode }
 import ./libraries
 import ./retention
 import ./titles
+import ./writes
 
 pub fn add_routes(edit router: http.Router<Login>) {
-  router.change("POST /volumes", add_volume)
+  writes.add(edit router, "POST /volumes", add_volume)
   router.query("GET /volumes/:barcode*", show_volume)
-  router.change("PUT /volumes/:barcode*/tray", move_to_tray)
+  writes.add(edit router, "PUT /volumes/:barcode*/tray", move_to_tray)
 }
 
 pub data Volume is Row {

@@ -4,15 +4,15 @@ import json { Json }
 import server/db { Tx }
 import server/http
 import server/row_ids
-import server/verbs { Verbs }
 import ./access { Barcode, Librarian, Login, TitleId }
 import ./fields { PathCode }
 import ./weeding { Batch, Listed, Ruling }
+import ./writes
 
 pub fn add_routes(edit router: http.Router<Login>) {
   // 500 barcodes come to nearly 200 KB if a client escapes every character.
   router.with(http.Options { max_body: 1 << 20 }, group => {
-    group.change("POST /withdrawals", withdraw_list)
+    writes.add(edit group, "POST /withdrawals", withdraw_list)
   })
 }
 

@@ -8,10 +8,11 @@ import server/verbs { Verbs }
 import ./access { Librarian, LibraryId, Login, Member, TitleId }
 import ./retention { Candidate, Refusal, Work, Works }
 import ./volumes { Volume, VolumeView }
+import ./writes
 
 pub fn add_routes(edit router: http.Router<Login>) {
   router.query("GET /volumes/:barcode*/withdrawal", check_withdrawal)
-  router.change("POST /volumes/:barcode*/withdrawal", withdraw)
+  writes.add(edit router, "POST /volumes/:barcode*/withdrawal", withdraw)
 }
 
 data Verdict is Json { is_allowed: Bool, reason: Refusal?, last_copy_of: List<TitleId> }
