@@ -1,10 +1,7 @@
 # Notes
 
 ## Open questions
-- **Which copy stays when a list has all of a work's copies on the shelf?** The check allows each of
-  them alone, so the ticket's words would withdraw them all, which rule 3 forbids. The list is taken
-  in the order sent, so the last one stays and gets `last_copy`. A library that cares which it keeps
-  should leave that one off the list, or put it last.
+None.
 
 ## Rules that must always hold
 1. Readers stand in line in the order that they asked, however many merges follow.
@@ -54,6 +51,7 @@
 - A merged title's id goes on working in every route, and stands for the survivor.
 - A volume that was linked to both merged titles is one copy, listed where the survivor was bound.
 - Request order is the order in which the depot took the holds. A hold can't be backdated.
+- A line's order is its `place`. `requested_at` may be slightly out of step with it.
 - A reader may wait for a title that has no copy. One who leaves a line and returns goes to its end.
 - Holds belong to a title, so a relink moves none.
 - A relink may leave a title with no copy. Its reply names such titles, and their readers stay.
@@ -63,6 +61,8 @@
   staff ask. It reserves nothing, and the withdrawal itself checks again.
 - Each volume in a list gets the answer that the check would give once the earlier ones that were
   allowed had gone. That goes for its `last_copy_of` too. One that's refused holds up no other.
+- When a list has all of a work's copies on the shelf, the last in the order sent stays. A library
+  that cares which it keeps should leave that one off the list, or put it last.
 - If the database's answer to a list's commit is lost, the list has gone whole or not at all, and
   the reply is a 504, or a 503 that says so. A retry with its `Idempotency-Key` tells which went.
 - A barcode that's in a list twice counts once, at its first position, but twice toward the 500.
@@ -101,4 +101,5 @@
   and their case counts. In a barcode or a reader's code, a dot has to follow a letter or a digit.
 - A title or an author has up to 2,000 characters, a name or a search up to 200, and a volume up to
   1,000 works. Nothing limits how many rows an account adds.
+- Huge lines, and many long library names, may fail with 500 at the sizes that README.md gives.
 - ADMIN_TOKEN always signs in as account 1, and is revoked only by changing that setting.
