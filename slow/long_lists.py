@@ -1,13 +1,7 @@
 """Withdraws lists of 500 volumes from a depot with a million titles. slow/run runs this."""
-import os
-import subprocess
 import time
 
-from crowd import call, run, send
-
-
-def psql(statements):
-    subprocess.run(["psql", "-q", os.environ["DATABASE_URL"], "-c", statements], check=True)
+from crowd import call, psql, run
 
 
 def a_million_titles_arrive(library, _desk):
@@ -32,16 +26,18 @@ def add_volumes(library, name, works, title):
     return [f"{name}-{n:03}".rjust(64, "x") for n in range(500)]
 
 
-def expect_withdrawn(desk, barcodes, expected):
+def expect_withdrawn(desk, barcodes, expected, seconds=15):
     # Postgres may plan a statement differently once it has been sent a few times.
-    times = []
+    times, replies = [], []
     for is_trial in [True] * 16 + [False]:
         started = time.monotonic()
         reply = call(desk, "POST", "/withdrawals", {"barcodes": barcodes, "is_trial": is_trial})
         times.append(time.monotonic() - started)
-        assert reply["withdrawn"] == expected
+        replies.append(reply)
 
     print(f"  a trial took up to {max(times[:-1]):.2f} s, and the real list {times[-1]:.2f} s")
+    assert replies[0]["withdrawn"] == expected and all(reply == replies[0] for reply in replies)
+    assert max(times) < seconds, times
 
 
 def every_volume_has_a_spare(library, desk):
@@ -59,13 +55,14 @@ def every_volume_has_a_thousand_works(library, desk):
     expect_withdrawn(desk, barcodes, barcodes)
 
 
-def a_list_that_runs_out_of_time_withdraws_nothing(library, desk):
-    """The database's check of 500 copies of the same 1,000 works would take about ten minutes."""
+def every_copy_of_an_anthology(library, desk):
+    barcodes = add_volumes(library, "anthology", 60, "650001 + k")
+    expect_withdrawn(desk, barcodes, barcodes[:-1], seconds=2)
+
+
+def every_copy_of_the_same_thousand_works(library, desk):
     barcodes = add_volumes(library, "same", 1000, "700001 + k")
-    status, reply = send(desk, "POST", "/withdrawals", {"barcodes": barcodes})
-    assert (status, reply) == (503, {"error": "it can't be done now"}), (status, reply)
-    assert len(call(desk, "GET", "/titles/700001")["copies"]) == 500
-    assert call(desk, "POST", "/withdrawals", {"barcodes": barcodes[:50]})["withdrawn"] == barcodes[:50]
+    expect_withdrawn(desk, barcodes, barcodes[:-1])
 
 
 run([
@@ -73,5 +70,6 @@ run([
     every_volume_has_a_spare,
     every_copy_of_one_title,
     every_volume_has_a_thousand_works,
-    a_list_that_runs_out_of_time_withdraws_nothing,
+    every_copy_of_an_anthology,
+    every_copy_of_the_same_thousand_works,
 ])

@@ -1,13 +1,7 @@
 """Reads the pulls with a million titles and 20,000 holds, in several shapes. slow/run runs this."""
-import os
-import subprocess
 import time
 
-from crowd import ADMIN, call, list_all, run
-
-
-def psql(statements):
-    subprocess.run(["psql", "-q", os.environ["DATABASE_URL"], "-c", statements], check=True)
+from crowd import ADMIN, call, list_all, psql, run
 
 
 def a_million_titles_arrive(library, _desk):

@@ -30,6 +30,19 @@ def call(token, method, path, body=None):
     return reply
 
 
+def call_within(seconds, token, method, path, body=None):
+    started = time.monotonic()
+    reply = call(token, method, path, body)
+    took = time.monotonic() - started
+    assert took < seconds, f"{method} {path} took {took:.1f} s"
+    return reply
+
+
+def psql(statements):
+    """Runs the statements as one transaction, as another program would."""
+    subprocess.run(["psql", "-q", os.environ["DATABASE_URL"], "-c", statements], check=True)
+
+
 def together(function, items):
     with ThreadPoolExecutor(32) as pool:
         return list(pool.map(function, items))
