@@ -2,6 +2,7 @@
 import time
 
 from crowd import call, psql, run
+from many_copies import add_copies
 
 
 def a_million_titles_arrive(library, _desk):
@@ -60,6 +61,14 @@ def every_copy_of_an_anthology(library, desk):
     expect_withdrawn(desk, barcodes, barcodes[:-1], seconds=2)
 
 
+def ten_thousand_copies_of_an_anthology_have_gone(library, desk):
+    for start in range(0, 10000, 2000):
+        barcodes = [f"gone-{start + n}" for n in range(2000)]
+        add_copies(library, barcodes, list(range(660001, 660061)), "withdrawn")
+    barcodes = add_volumes(library, "reprint", 60, "660001 + k")
+    expect_withdrawn(desk, barcodes, barcodes[:-1], seconds=2)
+
+
 def every_copy_of_the_same_thousand_works(library, desk):
     barcodes = add_volumes(library, "same", 1000, "700001 + k")
     expect_withdrawn(desk, barcodes, barcodes[:-1])
@@ -71,5 +80,6 @@ run([
     every_copy_of_one_title,
     every_volume_has_a_thousand_works,
     every_copy_of_an_anthology,
+    ten_thousand_copies_of_an_anthology_have_gone,
     every_copy_of_the_same_thousand_works,
 ])

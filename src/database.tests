@@ -1,10 +1,12 @@
 // The database's own rules, tried with statements that no route sends.
+import random
 import sql
+import tasks
 import server/scenarios
 import server/test_db
 import ./helpers {
-  new_holds, new_library, new_title, new_volume, readers_of, send_loan, send_merge, send_return,
-  send_withdrawal, with_server,
+  copies_of, new_holds, new_library, new_title, new_volume, readers_of, send_loan, send_merge,
+  send_return, send_withdrawal, with_server,
 }
 
 with scenarios
@@ -78,6 +80,60 @@ test "one statement can't withdraw every copy, even if the rules are checked bef
     for barcode in ["v1", "v2"] { new_volume(barcode, north, [a]) }
     expect outcome_of(["update volume set withdrawn_at = now()", "set constraints all immediate"])
       .contains("last_copy_stays")
+  })
+}
+
+// Most copies leave in the end, so the spares come to be found behind many that are off the shelf.
+test "the database refuses withdrawals exactly when they leave a work with no copy on the shelf" {
+  set_time_limit(5m)
+  var rng = random.new(each(0..6))
+  works = List.filled_by(20, _ => List.filled_by(1 + rng.below(3), _ => 1 + rng.below(3)))
+  picks = List.filled_by(40, _ => List.filled_by(1 + rng.below(4), _ => rng.below(20)))
+  with_server(() => {
+    north = new_library("North")
+    for name in ["A", "B", "C"] { _ = new_title(north, name) }
+    for at, titles in works { new_volume("{at}", north, titles) }
+
+    var shelf = Set.of(List.filled_by(20, at => at))
+    for at in [0, 10, 19] {
+      new_holds(north, works[at][0], ["ann"])
+      expect send_loan(works[at][0], "{at}").status() == 201
+      shelf.swap_remove(at)
+    }
+
+    for pick in picks {
+      leaving = pick.filter(at => shelf.has(at))
+      staying = shelf.difference(Set.of(leaving))
+      is_safe = leaving.all(at => works[at].all(id => staying.any(other => works[other].has(id))))
+
+      // They go in two statements, which are judged together at the commit.
+      half = leaving.size / 2
+      outcome = outcome_of([withdrawal_of(leaving[..half]), withdrawal_of(leaving[half..])])
+      expect if is_safe { outcome == "it ran" } else { outcome.contains("last_copy_stays") }
+      if is_safe { shelf = staying }
+    }
+  })
+}
+
+fn withdrawal_of(numbers: [Int]) -> Sql {
+  "update volume set withdrawn_at = now() where barcode::int = any({numbers})"
+}
+
+test "two programs can't each withdraw the other's spare, even at read committed" {
+  with_server(() => {
+    north = new_library("North")
+    a = new_title(north, "A")
+    for barcode in ["0", "1"] { new_volume(barcode, north, [a]) }
+
+    with db.Pool = db.new_pool(), db.Db = test_db.of_scene() {
+      _ = simulate(only: [], () => tasks.map_index(2, at => {
+        db.read_committed(tx => {
+          _ = tx.execute_and_count(db.unchecked(withdrawal_of([at])))
+        }) catch _ {}
+      }))
+    }
+
+    expect copies_of(a).size == 1
   })
 }
 

@@ -1,15 +1,21 @@
 #!/usr/bin/env python3
 """Withdraws many copies of the same works, on the built server. It needs psql."""
-from crowd import add_title, call, call_within, psql, run, send
+import random
+
+from crowd import add_title, call, call_within, psql, run, send, together
 
 
-def add_copies(library, barcodes, titles):
-    """Adds volumes that each hold all of the titles."""
-    listed = f"unnest(array{barcodes}) barcode"
+def add_copies(library, barcodes, titles, state="shelved"):
+    """Adds volumes that each hold all of the titles, and are shelved, withdrawn or out."""
+    listed = f"unnest(array{barcodes}::text[]) barcode"
+    withdrawn_at, due_at = ["now()" if state == name else "null" for name in ["withdrawn", "out"]]
     psql(f"""
-        insert into volume (barcode, owner_id, tray) select barcode, {library}, 'T' from {listed};
+        insert into volume (barcode, owner_id, tray, withdrawn_at, due_at)
+          select barcode, {library}, 'T', {withdrawn_at}, {due_at} from {listed};
         insert into volume_title
-          select barcode, id, at from {listed}, unnest(array{titles}) with ordinality work (id, at)""")
+          select barcode, id, at from {listed}, unnest(array{titles}) with ordinality work (id, at);
+        insert into loan (barcode, title_id, library_id, reader, due_at)
+          select barcode, {titles[0]}, {library}, 'ann', now() from {listed} where {due_at} is not null""")
 
 
 def other_volumes_arrive(library, _desk):
@@ -50,5 +56,31 @@ def twelve_thousand_copies_go_in_order(library, desk):
     assert len(call(desk, "GET", f"/titles/{title}")["copies"]) == 1
 
 
+def lists_of_any_shape(library, desk):
+    """Draws how many works the copies share, how many others have left, and which works have a spare."""
+    for seed in range(8):
+        rng = random.Random(seed)
+        works = [1, 10, 40, 200][seed % 4]
+        titles = together(lambda n: add_title(library, f"shape-{seed}-{n}"), range(works))
+        size, gone = min(500, 12_000 // works), min(4000, 12_000 // works)
+
+        # A search for a spare goes by barcode, so it meets these in the order drawn.
+        groups = dict(zip(["listed", "left", "spares"], rng.sample("abc", 3)))
+        barcodes = [f"{seed}{groups['listed']}{n:04}" for n in range(size)]
+        left = [f"{seed}{groups['left']}{n:04}" for n in range(gone)]
+        spared = rng.sample(titles, rng.choice([0, min(works, 10)]))
+        add_copies(library, left, titles, rng.choice(["withdrawn", "out"]))
+        add_copies(library, barcodes, titles)
+        for title in spared:
+            add_copies(library, [f"{seed}{groups['spares']}{title}"], [title])
+        if rng.random() < 0.5:
+            psql("analyze volume, volume_title")
+
+        rng.shuffle(barcodes)
+        needed = [title for title in titles if title not in spared]
+        refused = [{"barcode": barcodes[-1], "reason": "last_copy", "last_copy_of": needed}] if needed else []
+        expect_reply(desk, barcodes, {"withdrawn": barcodes[:size - len(refused)], "refused": refused})
+
+
 if __name__ == "__main__":
-    run([other_volumes_arrive, every_copy_of_an_anthology, twelve_thousand_copies_go_in_order])
+    run([other_volumes_arrive, every_copy_of_an_anthology, twelve_thousand_copies_go_in_order, lists_of_any_shape])
