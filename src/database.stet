@@ -3,6 +3,16 @@ import server/db
 import server/db_rules
 import server/idempotency_sql
 
+// For a transaction whose statements look up many rows, one at a time. Until Postgres has counted a
+// table that has just been filled, it may scan all of it for each, or keep a plan from when it was
+// small. It would also spend half a second compiling statements that mostly run in far less.
+pub fn plan_for_lookups(edit tx: db.Tx) {
+  _ = tx.one<Text>("""
+    select set_config('enable_seqscan', 'off', true) || set_config('jit', 'off', true)
+      || set_config('plan_cache_mode', 'force_custom_plan', true)
+    """)
+}
+
 pub type Migrations {}
 
 // At startup the server runs any of these that it hasn't run before. To change a table, add a step
@@ -229,5 +239,67 @@ pub Migrations is db.Schema {
         """,
     ),
     db_rules.drop("last_copy_stays"),
+    db.step(
+      "index_volumes_off_the_shelf",
+      """
+        create index concurrently if not exists off_the_shelf on volume (barcode)
+        where (withdrawn_at is not null or due_at is not null)
+        """,
+    ),
+
+    // A rule is checked for each row, but volumes that go together have to be checked together, or
+    // each work they share is searched again for each of them. So a statement that withdraws any
+    // passes them through this table as one row. It's always empty, and is only there for its rule.
+    db.step(
+      "gather_withdrawals",
+      """
+        create table withdrawal (barcodes text[] not null);
+        create function gather_withdrawals() returns trigger language plpgsql as $$
+        declare
+          leaving text[] := array(
+            select barcode from new_rows where withdrawn_at is not null
+            except select barcode from old_rows where withdrawn_at is not null);
+        begin
+          if cardinality(leaving) > 0 then
+            execute format('insert into %I.withdrawal values ($1)', tg_table_schema) using leaving;
+            execute format('delete from %I.withdrawal', tg_table_schema);
+          end if;
+          return null;
+        end $$;
+        create trigger gather_withdrawals after update on volume
+          referencing old table as old_rows new table as new_rows
+          for each statement execute function gather_withdrawals()
+        """,
+    ),
+
+    // This replaces last_copy_stays_on_the_shelf. One of a work's last few barcodes is usually a
+    // spare. If not, thousands may have left, and a set of those is quicker than looking each up.
+    // That's made from an array so that Postgres hashes it, however large it is.
+    db_rules.on_insert(
+      "last_copy_stays_for_each_work",
+      "withdrawal",
+      """
+        not exists (
+          select 1
+          from unnest((
+            select array_agg(distinct link.title_id) from volume_title link
+            where link.barcode = any(new.barcodes))) work (id)
+          where not exists (
+            select 1
+            from (
+              select other.barcode, row_number() over (order by other.barcode desc) as turn
+              from volume_title other where other.title_id = work.id) tried
+            where case
+              when tried.turn <= 4 then (
+                select spare.withdrawn_at is null and spare.due_at is null
+                from volume spare where spare.barcode = tried.barcode)
+              else tried.barcode not in (
+                select unnest(array(
+                  select gone.barcode from volume gone
+                  where (gone.withdrawn_at is not null or gone.due_at is not null))))
+              end))
+        """,
+    ),
+    db_rules.drop("last_copy_stays_on_the_shelf"),
   ]
 }

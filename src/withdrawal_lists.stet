@@ -5,6 +5,7 @@ import server/db { Tx }
 import server/http
 import server/row_ids
 import ./access { Barcode, Librarian, Login, TitleId }
+import ./database
 import ./fields { PathCode }
 import ./weeding { Batch, Listed, Ruling }
 import ./writes
@@ -60,8 +61,10 @@ spec fn is_permitted(barcodes: [Barcode], rulings: [Ruling]) -> Bool {
   }
 }
 
-// Any two writes to volumes conflict, so this keeps the transaction short, with two statements.
+// A list conflicts with most writes to volumes, so this keeps the transaction short, with two
+// statements.
 fn load_batch(edit tx: Tx, sent: [Text]) -> Batch {
+  database.plan_for_lookups(edit tx)
   codes = sent.filter_map(text => PathCode.of(text))
   volumes = tx.all<Listed>("""
     select volume.barcode, volume.owner_id,
@@ -77,15 +80,37 @@ fn load_batch(edit tx: Tx, sent: [Text]) -> Batch {
   // Postgres can take minutes over a `distinct` if it has guessed far too few rows.
   var works = Set<TitleId>()
   for volume in volumes { works.extend(volume.title_ids) }
-  spared = tx.all<TitleId>("""
-    select work.id
-    from unnest({works.keys()}::bigint[]) work (id)
-      cross join lateral (
-        select 1 from {access.shelved_links()} shelved
-        where shelved.title_id = work.id and shelved.barcode not in (select unnest({codes}::text[]))
-        limit 1) spare
+  Batch { volumes, spared: Set.of(with_spares(edit tx, works.keys(), codes)) }
+}
+
+// Returns the works that have a copy on the shelf which isn't listed.
+//
+// One of a work's last few barcodes usually will do. If not, thousands may have left, and a set of
+// those is quicker than looking each up. That's made from an array so that Postgres hashes it,
+// however large it is, and `offset 0` keeps it from reading other works' links.
+fn with_spares(edit tx: Tx, works: [TitleId], listed: [PathCode]) -> List<TitleId> {
+  tx.all<TitleId>("""
+    select work.id from unnest({works}::bigint[]) work (id)
+    where (
+      exists (
+        select 1
+        from (
+          select link.barcode from {access.links()} link
+          where link.title_id = work.id order by link.barcode desc limit 4) latest
+        where latest.barcode not in (select unnest({listed}::text[]))
+          and (
+            select volume.withdrawn_at is null and volume.due_at is null
+            from {access.volumes()} where volume.barcode = latest.barcode))
+      or exists (
+        select 1 from {access.links()} link
+        where link.title_id = work.id
+          and link.barcode not in (select unnest({listed}::text[]))
+          and link.barcode not in (
+            select unnest(array(
+              select volume.barcode from {access.volumes()}
+              where (volume.withdrawn_at is not null or volume.due_at is not null))))
+        offset 0))
     """)
-  Batch { volumes, spared: Set.of(spared) }
 }
 
 fn report_on(sent: [Text], rulings: [Ruling]) -> Report {
@@ -108,7 +133,7 @@ fn mark_withdrawn(edit tx: Tx, librarian: Librarian, barcodes: [Barcode]) {
     """)
   if count != barcodes.size { fail error.other("a list's volumes weren't all withdrawn") }
 
-  // The database's rules are slow on many copies of the same works. If time ran out while they were
-  // checked in the commit, the request would fail without knowing whether the volumes had gone.
+  // The database's rules take seconds on the largest lists. If time ran out while they were checked
+  // in the commit, the request would fail without knowing whether the volumes had gone.
   _ = tx.execute_and_count("set constraints all immediate")
 }
