@@ -1,6 +1,6 @@
 """Uses a large depot just after it's loaded, with no step by hand. slow/run runs this."""
 from crowd import psql, run
-from new_depot import expect_pulls, nothing_is_counted
+from new_depot import every_route_is_quick, expect_pulls, nothing_is_counted
 
 
 def restore(statements):
@@ -23,4 +23,4 @@ def a_large_depot_is_restored(library, _desk):
 
 
 if __name__ == "__main__":
-    run([nothing_is_counted, a_large_depot_is_restored])
+    run([nothing_is_counted, a_large_depot_is_restored, every_route_is_quick])

@@ -40,7 +40,8 @@ def call_within(seconds, token, method, path, body=None):
 
 def psql(statements):
     """Runs the statements as one transaction, as another program would."""
-    subprocess.run(["psql", "-q", os.environ["DATABASE_URL"], "-c", statements], check=True)
+    command = ["psql", "-q1", "-v", "ON_ERROR_STOP=1", "-f", "-", os.environ["DATABASE_URL"]]
+    subprocess.run(command, input=statements, text=True, check=True)
 
 
 def together(function, items):
