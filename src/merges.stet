@@ -68,11 +68,13 @@ fn move_records(edit tx: Tx, cataloger: Cataloger, duplicate: TitleId, survivor:
 fn move_copies(edit tx: Tx, cataloger: Cataloger, duplicate: TitleId, survivor: TitleId) {
   links = access.links_to_edit(cataloger)
 
-  // A volume that's linked to both titles is one copy, and not two.
+  // A volume that's linked to both titles is one copy, and not two. Each is looked up, since in a
+  // join Postgres may compare every pair if it last counted the links when there were few.
   tx.execute("""
     delete from {links} where title_id = {duplicate}
-      and barcode in (
-        select kept.barcode from {access.links()} kept where kept.title_id = {survivor})
+      and (
+        select 1 from {access.links()} kept
+        where kept.barcode = volume_title.barcode and kept.title_id = {survivor}) is not null
     """)
   tx.execute("update {links} set title_id = {survivor} where title_id = {duplicate}")
 }

@@ -6,6 +6,7 @@ import server/db { Page, Tx }
 import server/http
 import server/verbs { Verbs }
 import ./access { Barcode, Cataloger, HoldId, LibraryId, Login, TitleId }
+import ./database
 import ./fields { Paging }
 
 pub fn add_routes(edit router: http.Router<Login>) { router.query("GET /pulls", list_pulls) }
@@ -20,8 +21,7 @@ data Pull is Json, Row {
 }
 
 fn list_pulls(cataloger: Cataloger, edit tx: Tx, paging: Paging) -> Page<Pull> {
-  // Postgres would spend half a second compiling this statement, which mostly runs in far less.
-  _ = tx.one<Text>("select set_config('jit', 'off', true)")
+  database.plan_for_lookups(edit tx)
 
   pulls: sql.Rows<Pull> = """
     select ready.title_id, title.name, ready.hold_id, ready.library_id, volume.barcode, volume.tray
