@@ -4,7 +4,7 @@ set -e
 stet build
 top=$PWD
 unset DATABASE_URL
-for script in stalled_hold busy_merge many_pulls long_lists restored_depot early_counts; do
+for script in stalled_hold busy_merge many_pulls long_lists restored_depot early_counts journals; do
   cd "$(mktemp -d)"
   echo "The servers' log is $PWD/server.log"
   PROGRAM=$top/tmp/main PORT=${PORT:-8180} DATA=data \
