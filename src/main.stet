@@ -50,7 +50,7 @@ claim never uses withdrawal_lists.mark_withdrawn except [withdrawal_lists.withdr
 
 // No route reads a line, with its readers' codes, but the title's view, the merge, a loan and the
 // pulls. A new hold only counts its line.
-claim never uses access.every_hold except [loans.load_offer, pulls.matches]
+claim never uses access.every_hold except [loans.load_offer, pulls.waiting]
 claim never uses access.holds except [holds.line_of, holds.place_hold]
 claim never uses holds.line_of except [title_view.show_title, merges.move_line]
 

@@ -20,75 +20,95 @@ data Pull is Json, Row {
   tray: Text,
 }
 
+// The first readers come in the page's order, so that copies are only chosen until it's full, and
+// only for titles that have one on the shelf. Each `offset 0` has Postgres sort before it looks up.
+//
+// A copy with no other work in it can't be bettered, and no earlier reader can need it. So the
+// union's first half looks for one among the first few on the shelf. The rest of a long run is only
+// looked up if that finds none.
 fn list_pulls(cataloger: Cataloger, edit tx: Tx, paging: Paging) -> Page<Pull> {
   database.plan_for_lookups(edit tx)
 
   pulls: sql.Rows<Pull> = """
-    select ready.title_id, title.name, ready.hold_id, ready.library_id, volume.barcode, volume.tray
-    from {ready_lines(cataloger)} ready
-      join {access.titles()} on title.id = ready.title_id
+    select head.title_id, head.hold_id, head.library_id, best.barcode,
+      (select title.name from {access.titles()} where title.id = head.title_id) as name,
+      (select volume.tray from {access.volumes()} where volume.barcode = best.barcode) as tray
+    from (
+      select waiting.*, to_jsonb(waiting) as asker from {waiting(cataloger)} waiting
+      where waiting.place = 1 order by waiting.hold_id offset 0) head
       cross join lateral (
-        select choice.barcode from unnest(ready.barcodes) choice (barcode)
-        order by (select count(*) from {access.links()} link where link.barcode = choice.barcode),
-          choice.barcode collate "C"
+        (select early.barcode
+          from (
+            select sorted.barcode
+            from (
+              select link.barcode from {access.links()} link
+              where link.title_id = head.title_id order by link.barcode collate "C" offset 0) sorted
+            where (
+              select volume.withdrawn_at is null and volume.due_at is null
+              from {access.volumes()} where volume.barcode = sorted.barcode)
+            limit 8) early
+          where (
+            select 1 from {access.links()} other
+            where other.barcode = early.barcode and other.title_id <> head.title_id limit 1) is null
+          limit 1)
+        union all
+        (select link.barcode from {access.shelved_links()} link
+          where link.title_id = head.title_id
+            and jsonb_path_exists(
+              (select by_barcode from {claims(cataloger)} claims) -> link.barcode,
+              '$[*] ? (@.who != $who && @.hold_id < $hold_id)', head.asker) is not true
+          order by (select count(*) from {access.links()} work where work.barcode = link.barcode),
+            link.barcode collate "C"
+          limit 1)
         limit 1) best
-      join {access.volumes()} on volume.barcode = best.barcode
+    where (
+      select 1 from {access.shelved_links()} link
+      where link.title_id = head.title_id limit 1) is not null
     """
   tx.page<Pull>(pulls, "hold_id", paging.page())
 }
 
-// A title's first hold, with the copies whose loan wouldn't be refused.
-data ReadyLine is Row {
-  hold_id: HoldId,
-  title_id: TitleId,
-  library_id: LibraryId,
-  barcodes: List<Barcode>,
-}
-
-// These come in the page's order, so that a copy is only chosen for the titles on that page.
-//
-// Each volume's matches are read once, oldest first. Those for which it's the only copy are its
-// claimants, and if the least and the greatest so far are both this reader, there's no other.
-// Searching the volume's works for each hold instead takes many seconds with large bound volumes.
-fn ready_lines(cataloger: Cataloger) -> sql.Rows<ReadyLine> {
-  """
-    select hold_id, title_id, library_id, array_agg(barcode) as barcodes
-    from (
-      select matched.*,
-        min(who) filter (where is_only_copy) over so_far as least_claimant,
-        max(who) filter (where is_only_copy) over so_far as greatest_claimant
-      from {matches(cataloger)} matched
-      window so_far as (partition by barcode order by hold_id)) judged
-    where is_first
-      and (least_claimant is null or (least_claimant = who and greatest_claimant = who))
-    group by hold_id, title_id, library_id order by hold_id
-    """
-}
-
-// A hold, with one of its title's copies on the shelf.
-data Match is Row {
+data Waiting is Row {
   hold_id: HoldId,
   title_id: TitleId,
   library_id: LibraryId,
   who: Text,  // The library and the code, which together are a reader.
-  is_first: Bool,
-  barcode: Barcode,
-  is_only_copy: Bool,
+  place: Int,
 }
 
 // The first two in each line are enough. They're different readers, so whoever is borrowing, one of
 // them is the earliest who is someone else.
-fn matches(cataloger: Cataloger) -> sql.Rows<Match> {
+fn waiting(cataloger: Cataloger) -> sql.Rows<Waiting> {
   """
-    select waiting.id as hold_id, waiting.title_id, waiting.library_id,
-      (waiting.library_id || ' ' || waiting.reader) collate "C" as who,
-      waiting.place = 1 as is_first, shelved.barcode, shelved.is_only_copy
+    select * from (
+      select id as hold_id, title_id, library_id, library_id || ' ' || reader as who,
+        row_number() over (partition by title_id order by id) as place
+      from {access.every_hold(cataloger)}) placed
+    where place <= 2
+    """
+}
+
+data Claims is Row { by_barcode: Text? }
+
+// For each volume that's the only copy on the shelf of a work, who waits for such a work, oldest
+// first. Searching the volume's works for each hold instead takes many seconds with large bound
+// volumes. It's one JSON object and not a table, so that Postgres has no join to plan.
+fn claims(cataloger: Cataloger) -> sql.Rows<Claims> {
+  """
+    select jsonb_object_agg(barcode, readers) as by_barcode
     from (
-      select hold.*, row_number() over (partition by title_id order by id) as place
-      from {access.every_hold(cataloger)}) waiting
-      cross join lateral (
-        select link.barcode, count(*) over () = 1 as is_only_copy
-        from {access.shelved_links()} link where link.title_id = waiting.title_id) shelved
-    where waiting.place <= 2
+      select barcode,
+        jsonb_agg(jsonb_build_object('who', who, 'hold_id', hold_id) order by hold_id) as readers
+      from (
+        select found.barcodes[1] as barcode, waiting.who, min(waiting.hold_id) as hold_id
+        from {waiting(cataloger)} waiting
+          cross join lateral (
+            select array_agg(shelved.barcode) as barcodes
+            from (
+              select link.barcode from {access.shelved_links()} link
+              where link.title_id = waiting.title_id limit 2) shelved) found
+        where cardinality(found.barcodes) = 1
+        group by 1, 2) claimed
+      group by barcode) gathered
     """
 }

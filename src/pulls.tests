@@ -46,6 +46,19 @@ test "a pull names the copy with the fewest works, and then the first barcode in
   })
 }
 
+test "a copy with no other work is chosen, however many bound or absent ones come before it" {
+  ahead = each(7, 8, 9)
+  with_server(() => {
+    north = new_library("North")
+    (a, b) = (new_title(north, "A"), new_title(north, "B"))
+    for n in 0..ahead { new_volume("bound-{n}", north, [a, b]) }
+    for barcode in ["a", "b", "y", "z"] { new_volume(barcode, north, [a]) }
+    new_holds(north, a, ["ann", "bo"])
+    expect send_withdrawal(north, "a").status() == 200 and send_loan(a, "b").status() == 201
+    expect pulls() == ["A y"]
+  })
+}
+
 test "a pull passes over a copy that an earlier reader needs, and may list a volume twice" {
   with_server(() => {
     (north, south) = (new_library("North"), new_library("South"))
