@@ -5,7 +5,7 @@ import subprocess
 import time
 from concurrent.futures import ThreadPoolExecutor
 
-from crowd import ADMIN, add_title, add_volume, call, run
+from crowd import ADMIN, PORTS, add_library, add_title, add_volume, call, run, send
 
 READERS = 66_000
 COPIES = 60_000
@@ -54,6 +54,25 @@ def readers_keep_joining_the_line(library, desk):
     assert len(view["copies"]) == COPIES
 
 
+def holds_that_wait_for_a_merge_keep_their_turn(library, _desk):
+    survivor, duplicate = add_large_titles(library, "crowded")
+    third = add_title(library, "third")
+    _, desk = add_library("South")
+
+    with ThreadPoolExecutor(128) as pool:
+        merge = pool.submit(send, ADMIN, "POST", f"/titles/{survivor}/merge", {"duplicate_id": duplicate}, PORTS[0])
+        holds = []
+        while not merge.done():
+            holds.append(pool.submit(send, desk, "POST", f"/titles/{third}/holds", {"reader": f"r{len(holds)}"}, PORTS[0]))
+            time.sleep(1)
+
+    assert merge.result()[0] == 200, merge.result()
+    told = [(status, reply.get("place")) for status, reply in (hold.result() for hold in holds)]
+    assert told == [(201, n + 1) for n in range(len(holds))], told
+    line = call(desk, "GET", f"/titles/{third}")["line"]
+    assert [hold["reader"] for hold in line] == [f"r{n}" for n in range(len(holds))]
+
+
 def every_kind_of_write_goes_on_elsewhere(library, desk):
     survivor, duplicate = add_large_titles(library, "quiet")
 
@@ -77,4 +96,8 @@ def every_kind_of_write_goes_on_elsewhere(library, desk):
     assert (len(view["line"]), len(view["copies"])) == (READERS, COPIES)
 
 
-run([every_kind_of_write_goes_on_elsewhere, readers_keep_joining_the_line])
+run([
+    holds_that_wait_for_a_merge_keep_their_turn,
+    every_kind_of_write_goes_on_elsewhere,
+    readers_keep_joining_the_line,
+])
