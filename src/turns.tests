@@ -1,10 +1,11 @@
 // Waiting for the depot doesn't cost a reader their turn.
+import random
 import sql
 import tasks
 import server/db
-import server/scenarios { wait }
+import server/scenarios { set_peer, wait }
 import server/test_db
-import ./helpers { new_library, new_title, readers_of, send_hold, with_server }
+import ./helpers { new_library, new_title, readers_of, send_hold, send_merge, with_server }
 
 with scenarios
 
@@ -37,5 +38,53 @@ test "a hold that has to wait stays ahead of one that came a second later" {
     )
     expect (first.int_at("place"), second.int_at("place")) == (1, 2)
     expect readers_of(emma) == ["ann", "bo"]
+  })
+}
+
+// Each keeps some holds waiting, at a different step, and lets others through.
+type Delay = library_row | title_row | all_holds | sign_ins | slow_database
+
+fn hold_up(delay: Delay, time: Duration) {
+  match delay {
+    :library_row => keep_locked("select id from library where id = 1 for update", time)
+    :title_row => keep_locked("select id from title where id = 1 for update", time)
+    :all_holds => keep_locked("lock table hold in share mode", time)
+    :sign_ins => keep_locked("lock table account", time)
+    :slow_database => {
+      set_peer("sql", :slow(2s))
+      wait(time)
+      set_peer("sql", :ok)
+    }
+  }
+}
+
+test "whatever holds wait for, they stand in the order sent in any line that they come to share" {
+  set_time_limit(5m)
+  delay = each(Delay.all)
+  var rng = random.new(each(0..2))
+  asked = List.filled_by(5, _ => (rng.below(2), 1 + rng.below(2)))
+  with_server(() => {
+    libraries = [new_library("North"), new_library("South")]
+    (a, b) = (new_title(libraries[0], "A"), new_title(libraries[0], "B"))
+
+    (_, replies) = simulate(
+      only: [],
+      () => tasks.all(
+        () => hold_up(delay, 4500ms),
+        () => tasks.map_index(asked.size, n => {
+          wait(200ms + 1s * n)
+          send_hold(libraries[asked[n].0], asked[n].1, "r{n}")
+        }),
+      ),
+    )
+
+    // Each keeps the place that it was told, so none went ahead of one that had been answered.
+    for n, reply in replies {
+      expect reply.status() == 201
+      expect readers_of(asked[n].1)[reply.int_at("place") - 1] == "r{n}"
+    }
+
+    expect send_merge(a, b).status() == 200
+    expect readers_of(a) == ["r0", "r1", "r2", "r3", "r4"]
   })
 }
