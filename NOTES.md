@@ -32,6 +32,9 @@ None.
     request that fails withdraws none.
 16. A trial changes nothing, and gives the reply that the real request would have got at that moment.
 17. No write is carried out while its query or its body is ignored.
+18. Waiting for the depot doesn't cost a reader their turn. Of two holds that reach one server a
+    second or more apart, the earlier stands ahead in any line that they come to share. A new hold
+    never goes ahead of one that has been answered.
 
 ## Other rules
 - A reader is a library together with its code for them. Someone with cards at two libraries is two
@@ -50,7 +53,10 @@ None.
 - A merge can't be undone. The survivor keeps its name and author, and lists both sets of records.
 - A merged title's id goes on working in every route, and stands for the survivor.
 - A volume that was linked to both merged titles is one copy, listed where the survivor was bound.
-- Request order is the order in which the depot took the holds. A hold can't be backdated.
+- Holds that overlap may stand either way if they're under a second apart, or go to different
+  servers. A hold has reached a server once its whole body has. It can't be backdated.
+- A hold that's kept waiting holds up the later ones on its server, for any title. One that runs out
+  of its 30 s gets 503, and keeps no turn for a retry.
 - A line's order is its `place`. `requested_at` may be slightly out of step with it.
 - A reader may wait for a title that has no copy. One who leaves a line and returns goes to its end.
 - Holds belong to a title, so a relink moves none.

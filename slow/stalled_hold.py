@@ -4,7 +4,13 @@ import subprocess
 import time
 from concurrent.futures import ThreadPoolExecutor
 
-from crowd import ADMIN, add_hold, add_library, add_title, add_volume, run, send
+from crowd import ADMIN, PORTS, add_library, add_title, add_volume, run, send
+
+
+def add_hold(desk, title, reader, port):
+    status, hold = send(desk, "POST", f"/titles/{title}/holds", {"reader": reader}, port)
+    assert status == 201, hold
+    return hold["id"]
 
 
 def a_slow_hold_isnt_ahead_of_a_reader_who_took_its_only_copy(library, desk):
@@ -19,13 +25,14 @@ def a_slow_hold_isnt_ahead_of_a_reader_who_took_its_only_copy(library, desk):
           select {between}, {library}, n from generate_series(1, 20000) n;
         analyze hold"""], check=True)
 
-    # While South's row is locked, a hold of its own gets an id and then has to wait.
+    # While South's row is locked, a hold of its own gets an id and then has to wait. The
+    # next goes to the other server, since on the same one it would wait its turn.
     lock = f"select id from library where id = {south} for update; select pg_sleep(3)"
     with subprocess.Popen(psql + [lock], stdout=subprocess.DEVNULL), ThreadPoolExecutor(1) as pool:
         time.sleep(1)
-        slow_hold = pool.submit(add_hold, south_desk, b, "bo")
+        slow_hold = pool.submit(add_hold, south_desk, b, "bo", PORTS[0])
         time.sleep(0.5)
-        served = add_hold(desk, a, "ann")
+        served = add_hold(desk, a, "ann", PORTS[1])
         status, loan = send(ADMIN, "POST", f"/titles/{a}/loans", {"barcode": "bound"})
         assert not slow_hold.done()
 

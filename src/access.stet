@@ -11,6 +11,7 @@ import server/http { SignedIn, Staff }
 import server/row_ids { Id }
 import server/tables
 import server/verbs
+import ./turns { Ticket }
 
 // ## Callers
 
@@ -19,8 +20,9 @@ pub type Role = librarian | cataloger | admin
 pub Role is Json
 pub Role is Row
 
-// What a request signed in with. ADMIN_TOKEN is a setting, so it has no stored hash.
-pub type Login { account_id: Int, token_hash: [u8; 32]? }
+// What a request signed in with. ADMIN_TOKEN is a setting, so it has no stored hash. Only a new
+// hold has a ticket.
+pub type Login { account_id: Int, token_hash: [u8; 32]?, pub readonly ticket: Ticket? }
 
 pub check Admin { staff: Staff<Login> }
 
@@ -77,8 +79,24 @@ const admin_id = 1
 
 data Account is Row { id: Int, role: Role, library_id: LibraryId? }
 
-// The first admin's token is a setting. Every other is stored, as its hash.
 pub fn sign_in(request: http.SignInRequest, admin_token: keys.Key) -> auth.SignIn<Login> {
+  head = request.without_body()
+  if head.method != "POST" or not head.path.ends_with("/holds") {
+    return identify(request, admin_token, none)
+  }
+
+  // A hold hasn't arrived until its body has, or a slow sender would keep everyone waiting. Given
+  // this answer, the server reads the body and asks again.
+  if request.with_body() is none { return :down }
+  turns.arrive(ticket => identify(request, admin_token, ticket))
+}
+
+// The first admin's token is a setting. Every other is stored, as its hash.
+fn identify(
+  request: http.SignInRequest,
+  admin_token: keys.Key,
+  ticket: Ticket?,
+) -> auth.SignIn<Login> {
   proof = auth.verify_key("ADMIN_TOKEN", request.bearer(), admin_token) catch e {
     return auth.key_unavailable(e)
   }
@@ -86,17 +104,17 @@ pub fn sign_in(request: http.SignInRequest, admin_token: keys.Key) -> auth.SignI
   if proof is not none {
     return auth.by_proof_lookup_with_id<Login>(
       proof,
-      _ => :found(Login { account_id: admin_id, token_hash: none }, Int(Role.admin)),
+      _ => :found(Login { account_id: admin_id, token_hash: none, ticket }, Int(Role.admin)),
       account_name,
     )
   }
 
-  auth.by_hash_with_id(request.bearer(), find_token, account_name)
+  auth.by_hash_with_id(request.bearer(), hash => find_token(hash, ticket), account_name)
 }
 
-fn find_token(take hash: [u8; 32]) -> auth.LookupResult<Login> {
+fn find_token(take hash: [u8; 32], ticket: Ticket?) -> auth.LookupResult<Login> {
   account = Accounts.whole().find_by_token<Account>("token_hash", hash) else return :unknown
-  :found(Login { account_id: account.id, token_hash: hash }, Int(account.role))
+  :found(Login { account_id: account.id, token_hash: hash, ticket }, Int(account.role))
 }
 
 // What the server library knows the account by.

@@ -11,7 +11,7 @@ import ./titles
 import ./writes
 
 pub fn add_routes(edit router: http.Router<Login>) {
-  writes.add(edit router, "POST /titles/:id/holds", place_hold)
+  writes.add_in_turn(edit router, "POST /titles/:id/holds", place_hold)
   writes.add(edit router, "DELETE /titles/:id/holds/:reader*", end_hold)
 }
 

@@ -25,6 +25,7 @@ import ./title_view
 import ./volumes
 import ./titles
 import ./accounts
+import ./turns { Arrivals }
 import ./writes
 
 // No route gets round the merge's claims, by another way to other libraries' holds.
@@ -57,8 +58,8 @@ claim never uses holds.line_of except [title_view.show_title, merges.move_line]
 // Only the two routes that check a name can write to a library.
 claim never uses access.libraries_to_edit except [libraries.add_library, libraries.rename_library]
 
-// Every write is of the one kind that refuses what its handler wouldn't read.
-claim never uses http.Router.writes except [writes.add]
+// Every write is of a kind that refuses what its handler wouldn't read.
+claim never uses http.Router.writes except [writes.add, writes.add_in_turn]
 
 fn add_routes(edit router: http.Router<Login>) {
   libraries.add_routes(edit router)
@@ -101,9 +102,9 @@ fn main() {
   opened.max_write_pause = 15s
   opened.migrate<database.Migrations>()
 
-  // Up to four cores serve requests. They share what's created above, the database's connections
-  // and the slots for searches.
-  with Slots = SlotTable.new() {
+  // Up to four cores serve requests. They share what's created above, the database's connections,
+  // the slots for searches and the queue of new holds.
+  with Slots = SlotTable.new(), Arrivals = turns.Queue.new() {
     cores.each(config.core_count(port), _ => {
       with Db = opened {
         http.serve(

@@ -3,9 +3,11 @@ import random
 import sql
 import tasks
 import server/db
-import server/scenarios { set_peer, wait }
+import server/scenarios { TestClient, set_peer, wait }
 import server/test_db
-import ./helpers { new_library, new_title, readers_of, send_hold, send_merge, with_server }
+import ./helpers {
+  Branch, admin, with_token, new_library, new_title, readers_of, send_hold, send_merge, with_server,
+}
 
 with scenarios
 
@@ -86,5 +88,71 @@ test "whatever holds wait for, they stand in the order sent in any line that the
 
     expect send_merge(a, b).status() == 200
     expect readers_of(a) == ["r0", "r1", "r2", "r3", "r4"]
+  })
+}
+
+fn time_to_hold(library: Branch, title_id: Int, reader: Str) -> Duration {
+  started = Clock.monotonic()
+  expect send_hold(library, title_id, reader).status() == 201
+  Clock.monotonic() - started
+}
+
+test "a hold that's still being sent keeps nobody waiting, and goes behind those that have arrived" {
+  with_server(() => {
+    north = new_library("North")
+    emma = new_title(north, "Emma")
+    slow = Branch { ..north, desk: north.desk.with_slow_body(10s) }
+    _ = tasks.all(
+      () => expect send_hold(slow, emma, "ann").status() == 201,
+      () => {
+        wait(2s)
+        expect time_to_hold(north, emma, "bo") < 200ms
+      },
+    )
+    expect readers_of(emma) == ["bo", "ann"]
+  })
+}
+
+test "a hold that's refused keeps nobody waiting" {
+  with_server(() => {
+    north = new_library("North")
+    emma = new_title(north, "Emma")
+    body: Text = `{"reader":"ann"}`
+    refused: List<(TestClient, Str, Text, Int)> = [
+      (with_token("stranger", "no-account-has-this-token"), "/titles/1/holds", body, 401),
+      (admin(), "/titles/1/holds", body, 403),
+      (north.desk, "/titles/9/holds", body, 404),
+      (north.desk, "/titles/x/holds", body, 404),
+      (north.desk, "/holds", body, 404),
+      (north.desk, "/titles/1/holds?x", body, 400),
+      (north.desk, "/titles/1/holds", " ".repeat(70_000), 413),
+    ]
+    for at, (client, path, sent, status) in refused {
+      expect client.post(path, sent).status() == status
+      wait(1s)
+      expect time_to_hold(north, emma, "r{at}") < 200ms
+    }
+
+    expect north.desk.post("/titles/1/hold%73", body).status() == 201
+  })
+}
+
+test "a hold that runs out of time isn't placed, and the next one then gets its turn" {
+  with_server(() => {
+    (north, south) = (new_library("North"), new_library("South"))
+    emma = new_title(north, "Emma")
+    (_, first, second) = tasks.all(
+      () => keep_locked("select id from library where id = {south.id} for update", 40s),
+      () => {
+        wait(1s)
+        send_hold(south, emma, "ann")
+      },
+      () => {
+        wait(10s)
+        send_hold(north, emma, "bo")
+      },
+    )
+    expect (first.status(), second.status()) == (503, 201)
+    expect readers_of(emma) == ["bo"]
   })
 }

@@ -9,7 +9,8 @@ import server/marks
 import server/repeats
 import server/row_ids
 import server/verbs { Caller, Outcome }
-import ./access { Login }
+import ./access { Librarian, Login }
+import ./turns
 
 // W is the handler's first parameter, and `..A` stands for those that are read from the request.
 pub fn add<W: Caller<Login>, A: record of Input, O: row_ids.Searchable + Outcome of db.Recorded>(
@@ -21,19 +22,38 @@ pub fn add<W: Caller<Login>, A: record of Input, O: row_ids.Searchable + Outcome
   from handler
 
   use = router.use_of_keys<O>(key)
-  router.writes(route.planned, call => {
-    W.enter(call.verified(), call.request)
-    sent_key = repeats.key_sent(call, use)
-    verbs.change_once<http.Router<Login>, W, A, O, error.Error>(
-      call,
-      sent_key,
-      use,
-      (caller, tx) => {
-        refuse_query(call.request)
-        if not takes_body<A> { refuse_body(call.sent().body()) }
-        handler(caller, edit tx, ..call.inputs<A>())
-      },
-    )
+  router.writes(route.planned, call => run<W, A, O>(call, use, handler))
+}
+
+// Like `add`, for a write that has to wait for those that came before it.
+pub fn add_in_turn<A: record of Input, O: row_ids.Searchable + Outcome of db.Recorded>(
+  edit router: http.Router<Login>,
+  route: Route<Librarian, A>,
+  handler: pure fn(Librarian, edit Tx, ..A) -> O fails error.Error allowing marks.InTx,
+) {
+  from handler
+
+  use = router.use_of_keys<O>(:optional)
+
+  // With a time limit, it has request slots of its own, so those that wait can't use up the
+  // others'.
+  router.with(http.Options { time_limit: 30s }, group => group.writes(route.planned, call => {
+    ticket = call.by.id.ticket else fail error.other("sign-in gave this write no ticket")
+    turns.in_turn(ticket, () => run<Librarian, A, O>(call, use, handler))
+  }))
+}
+
+fn run<W: Caller<Login>, A: record of Input, O: row_ids.Searchable + Outcome of db.Recorded>(
+  call: http.Call<W.By>,
+  use: repeats.Use,
+  handler: pure fn(W, edit Tx, ..A) -> O fails error.Error allowing marks.InTx,
+) -> http.Response {
+  W.enter(call.verified(), call.request)
+  key = repeats.key_sent(call, use)
+  verbs.change_once<http.Router<Login>, W, A, O, error.Error>(call, key, use, (caller, tx) => {
+    refuse_query(call.request)
+    if not takes_body<A> { refuse_body(call.sent().body()) }
+    handler(caller, edit tx, ..call.inputs<A>())
   })
 }
 
