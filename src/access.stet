@@ -204,17 +204,16 @@ Links is tables.Shared { name = "volume_title" }
 pub fn links() -> sql.Rows<Links> { Links.rows().read_only() }
 
 // The links that count as copies. A withdrawn volume keeps its links, as a record of what it held.
-//
-// This and the next look up each link's own volume, and leave Postgres no join to plan. Until it
-// has counted the volumes, it guesses that hardly any are copies, and would read them all for each
-// title.
 pub fn copy_links() -> sql.Rows<Links> {
   links().where("""
-    (select volume.withdrawn_at is null from {volumes()} where volume.barcode = volume_title.barcode)
+    barcode in (select volume.barcode from {volumes()} where volume.withdrawn_at is null)
     """)
 }
 
 // The copies that are on the shelf. One that's out may never come back, so it's no spare.
+//
+// This looks up each link's own volume, and leaves Postgres no join to plan. Until it has counted
+// the volumes, it guesses that hardly any are on the shelf, and would read them all for each title.
 pub fn shelved_links() -> sql.Rows<Links> {
   links().where("""
     (select volume.withdrawn_at is null and volume.due_at is null

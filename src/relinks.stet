@@ -57,11 +57,10 @@ fn replace_links(
     """)
   volumes.link(edit tx, cataloger, volume.barcode, title_ids)
 
-  // With `not exists`, Postgres may read every link to find these few.
   left_without_copies = tx.all<TitleId>("""
     select id from {access.titles()}
     where id = any({unlinked})
-      and (select 1 from {access.copy_links()} link where link.title_id = title.id limit 1) is null
+      and not exists (select 1 from {access.copy_links()} link where link.title_id = title.id)
     order by id
     """)
   Relinked { volume: volumes.view(edit tx, volume), left_without_copies }
