@@ -99,8 +99,8 @@ None.
   the copies whose loan wouldn't be refused, each names the one with the fewest works, and then the
   first barcode in ASCII order. They reserve nothing, so a volume may be listed twice.
 - A librarian's list of loans has only those of their own library's readers, whoever owns the volume.
-- A merge has two minutes, and other requests 30 s. A large merge may make all other writes wait
-  for up to 15 s, and one that needs longer than that may fail with 503 until the depot is quiet.
+- A merge or a list has two minutes, and other requests 30 s. A large one may make all other writes
+  wait for up to 15 s, and one that needs longer may fail with 503 until the depot is quiet.
 - Each server runs four searches at once, and at most three for one account. Others wait up to 25 s.
 - A library uses each record number once.
 - Barcodes, trays, record numbers and readers' codes have 1 to 64 ASCII characters with no spaces,

@@ -273,8 +273,8 @@ pub Migrations is db.Schema {
     ),
 
     // This replaces last_copy_stays_on_the_shelf. One of a work's last few barcodes is usually a
-    // spare. If not, thousands may have left, and a set of those is quicker than looking each up.
-    // That's made from an array so that Postgres hashes it, however large it is.
+    // spare, and is looked up. Past those, or past one volume's worth of works, a set of all that's
+    // off the shelf is quicker. That's made from an array so that Postgres hashes it at any size.
     db_rules.on_insert(
       "last_copy_stays_for_each_work",
       "withdrawal",
@@ -283,14 +283,15 @@ pub Migrations is db.Schema {
           select 1
           from unnest((
             select array_agg(distinct link.title_id) from volume_title link
-            where link.barcode = any(new.barcodes))) work (id)
+            where link.barcode = any(new.barcodes))) with ordinality work (id, turn)
           where not exists (
             select 1
             from (
-              select other.barcode, row_number() over (order by other.barcode desc) as turn
+              select other.barcode,
+                row_number() over (order by other.barcode desc rows unbounded preceding) as turn
               from volume_title other where other.title_id = work.id) tried
             where case
-              when tried.turn <= 4 then (
+              when work.turn <= 1000 and tried.turn <= 4 then (
                 select spare.withdrawn_at is null and spare.due_at is null
                 from volume spare where spare.barcode = tried.barcode)
               else tried.barcode not in (

@@ -11,8 +11,9 @@ import ./weeding { Batch, Listed, Ruling }
 import ./writes
 
 pub fn add_routes(edit router: http.Router<Login>) {
-  // 500 barcodes come to nearly 200 KB if a client escapes every character.
-  router.with(http.Options { max_body: 1 << 20 }, group => {
+  // 500 barcodes come to nearly 200 KB if a client escapes every character. And like a merge, the
+  // largest list may lose a few tries to other writes, before they're made to wait for it.
+  router.with(http.Options { max_body: 1 << 20, time_limit: 2m }, group => {
     writes.add(edit group, "POST /withdrawals", withdraw_list)
   })
 }
@@ -85,14 +86,14 @@ fn load_batch(edit tx: Tx, sent: [Text]) -> Batch {
 
 // Returns the works that have a copy on the shelf which isn't listed.
 //
-// One of a work's last few barcodes usually will do. If not, thousands may have left, and a set of
-// those is quicker than looking each up. That's made from an array so that Postgres hashes it,
-// however large it is, and `offset 0` keeps it from reading other works' links.
+// One of a work's last few barcodes usually will do, and is looked up. Past those, or past one
+// volume's worth of works, a set of all that's off the shelf is quicker. That's made from an array
+// so that Postgres hashes it at any size, and `offset 0` keeps it from reading other works' links.
 fn with_spares(edit tx: Tx, works: [TitleId], listed: [PathCode]) -> List<TitleId> {
   tx.all<TitleId>("""
-    select work.id from unnest({works}::bigint[]) work (id)
+    select work.id from unnest({works}::bigint[]) with ordinality work (id, turn)
     where (
-      exists (
+      (work.turn <= 1000 and exists (
         select 1
         from (
           select link.barcode from {access.links()} link
@@ -100,7 +101,7 @@ fn with_spares(edit tx: Tx, works: [TitleId], listed: [PathCode]) -> List<TitleI
         where latest.barcode not in (select unnest({listed}::text[]))
           and (
             select volume.withdrawn_at is null and volume.due_at is null
-            from {access.volumes()} where volume.barcode = latest.barcode))
+            from {access.volumes()} where volume.barcode = latest.barcode)))
       or exists (
         select 1 from {access.links()} link
         where link.title_id = work.id

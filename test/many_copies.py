@@ -1,8 +1,10 @@
 #!/usr/bin/env python3
 """Withdraws many copies of the same works, on the built server. It needs psql."""
+import contextlib
 import random
+import subprocess
 
-from crowd import add_title, call, call_within, psql, run, send, together
+from crowd import ADMIN, add_title, call, call_within, psql, run, send, together
 
 
 def add_copies(library, barcodes, titles, state="shelved"):
@@ -56,6 +58,24 @@ def twelve_thousand_copies_go_in_order(library, desk):
     assert len(call(desk, "GET", f"/titles/{title}")["copies"]) == 1
 
 
+def the_database_checks_every_work_of_a_large_withdrawal(library, desk):
+    """Only the last of 1,200 works has no spare, until one is added."""
+    titles = sorted(together(lambda n: add_title(library, f"tract-{n}"), range(1200)))
+    for barcode, works in [("T1", titles[:600]), ("T2", titles[600:]), ("T3", titles[:600]), ("T4", titles[600:-1])]:
+        add_copies(library, [barcode], works)
+    add_copies(library, ["T5"], titles[-1:], "out")
+
+    refused = [{"barcode": "T2", "reason": "last_copy", "last_copy_of": titles[-1:]}]
+    body = {"barcodes": ["T1", "T2"], "is_trial": True}
+    assert call(desk, "POST", "/withdrawals", body) == {"withdrawn": ["T1"], "refused": refused}
+    with contextlib.suppress(subprocess.CalledProcessError):
+        psql("update volume set withdrawn_at = now() where barcode in ('T1', 'T2')")
+    assert "withdrawn_at" not in call(desk, "GET", "/volumes/T2")
+
+    call(ADMIN, "POST", "/volumes/T5/return")
+    expect_reply(desk, ["T1", "T2"], {"withdrawn": ["T1", "T2"], "refused": []})
+
+
 def lists_of_any_shape(library, desk):
     """Draws how many works the copies share, how many others have left, and which works have a spare."""
     for seed in range(8):
@@ -83,4 +103,10 @@ def lists_of_any_shape(library, desk):
 
 
 if __name__ == "__main__":
-    run([other_volumes_arrive, every_copy_of_an_anthology, twelve_thousand_copies_go_in_order, lists_of_any_shape])
+    run([
+        other_volumes_arrive,
+        every_copy_of_an_anthology,
+        twelve_thousand_copies_go_in_order,
+        the_database_checks_every_work_of_a_large_withdrawal,
+        lists_of_any_shape,
+    ])
