@@ -54,7 +54,9 @@ None.
 - A merged title's id goes on working in every route, and stands for the survivor.
 - A volume that was linked to both merged titles is one copy, listed where the survivor was bound.
 - Holds that overlap may stand either way if they're under a second apart, or go to different
-  servers. A hold has reached a server once its whole body has. It can't be backdated.
+  servers. A hold has reached a server once its whole body has. It can't be backdated. If the
+  database is so stalled that about 250 requests wait to sign in, a further one counts from when the
+  server gets to it.
 - A hold that's kept waiting holds up the later ones on its server, for any title. One that runs out
   of its 30 s gets 503, and keeps no turn for a retry.
 - A line's order is its `place`. `requested_at` may be slightly out of step with it.
