@@ -33,6 +33,18 @@ test "a token works until it's replaced or revoked" {
   })
 }
 
+test "a repeated request for a token gets a new one, which replaces the first" {
+  with_server(() => {
+    _ = new_cataloger()
+    keyed = admin().with_header("idempotency-key", "k")
+    first = keyed.post("/accounts/2/token", "").text_at("token")
+    second = keyed.post("/accounts/2/token", "").text_at("token")
+    expect first != second
+    expect with_token("first", first).get("/libraries").status() == 401
+    expect with_token("second", second).get("/libraries").status() == 200
+  })
+}
+
 // Gives the account a token, and calls `end_token` while a request with it is sending its body.
 fn status_if_cut_off(account_id: Int, method: Str, path: Str, end_token: concurrent fn()) -> Int {
   token = admin().post("/accounts/{account_id}/token", "").text_at("token")

@@ -32,6 +32,11 @@ pub fn refusal(reply: Reply) -> Text { "{reply.status()} {reply.text_at("code")}
 // A library, with a client for one of its librarians.
 pub data Branch { id: Int, desk: TestClient }
 
+// The same librarian, who sends this idempotency key with every request.
+pub fn Branch.with_key(self, key: Str) -> Branch {
+  Branch { id: @id, desk: @desk.with_header("idempotency-key", key) }
+}
+
 pub fn send_library(name: Str) -> Reply {
   admin().post("/libraries", json.object().put("name", name).finish())
 }
@@ -61,6 +66,15 @@ fn new_account(name: Str, body: Str) -> TestClient {
 pub fn new_title(library: Branch, name: Str) -> Int {
   body = json.object().put("library_id", library.id).put("record_number", name).put("name", name)
   library.desk.post("/titles", body.finish()).int_at("id")
+}
+
+// Where many scenes begin: two libraries, a cataloger and three titles, with no volume or hold.
+pub data Depot { north: Branch, south: Branch, cataloger: TestClient, a: Int, b: Int, c: Int }
+
+pub fn new_depot() -> Depot {
+  (north, south) = (new_library("North"), new_library("South"))
+  (a, b, c) = (new_title(north, "A"), new_title(north, "B"), new_title(north, "C"))
+  Depot { north, south, cataloger: new_cataloger(), a, b, c }
 }
 
 pub fn volume_body(barcode: Str, owner_id: Int, title_ids: [Int]) -> Text {

@@ -1,8 +1,8 @@
 import tasks
 import server/scenarios { move_clock }
 import ./helpers {
-  column, new_cataloger, new_holds, new_library, new_title, readers_of, readers_seen, refusal,
-  send_hold, with_server,
+  Depot, column, new_cataloger, new_depot, new_holds, new_library, new_title, new_volume,
+  readers_of, readers_seen, refusal, send_hold, send_loan, send_merge, with_server,
 }
 
 with scenarios
@@ -63,5 +63,33 @@ test "readers who ask at the same time each get the place that they're told" {
     readers = readers_of(emma)
     expect readers.size == 3
     for i, reply in replies { expect readers[reply.int_at("place") - 1] == "r{i}" }
+  })
+}
+
+test "a repeated hold gets its first reply, until a loan has served it" {
+  with_server(() => {
+    Depot { north, a, .. } = new_depot()
+    new_volume("N1", north, [a])
+    keyed = north.with_key("k1")
+    first = send_hold(keyed, a, "ann")
+    repeat = send_hold(keyed, a, "ann")
+    expect first.status() == 201 and repeat.status() == 201 and repeat.body == first.body
+    expect readers_of(a) == ["ann"]
+    expect refusal(send_hold(keyed, a, "bo")) == "409 key_reused"
+
+    expect send_loan(a, "N1").status() == 201
+    expect refusal(send_hold(keyed, a, "ann")) == "409 already_done"
+    expect readers_of(a).is_empty()
+  })
+}
+
+test "a repeat of a hold that a merge has dropped is refused" {
+  with_server(() => {
+    Depot { north, a, b, .. } = new_depot()
+    new_holds(north, a, ["ann"])
+    new_holds(north.with_key("k2"), b, ["ann"])
+    expect send_merge(a, b).status() == 200
+    expect refusal(send_hold(north.with_key("k2"), b, "ann")) == "409 already_done"
+    expect readers_of(a) == ["ann"]
   })
 }

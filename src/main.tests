@@ -41,6 +41,16 @@ test "the health check doesn't look at the database" {
   })
 }
 
+test "every list refuses a limit that's out of range, and an `after` that it didn't give" {
+  with_server(() => {
+    for list in ["/libraries", "/accounts", "/titles", "/loans", "/pulls"] {
+      for query in ["limit=0", "limit=101", "after=zz"] {
+        expect admin().get("{list}?{query}").status() == 400
+      }
+    }
+  })
+}
+
 // North tries every route, including any that are added later, and each reply has to be the same
 // whichever code South sent. One of the two is also the code of North's own reader.
 test "no route tells a librarian which code another library's reader has" {

@@ -1,7 +1,7 @@
 import server/scenarios
 import ./helpers {
-  admin, column, new_cataloger, new_holds, new_library, new_title, new_volume, pulls, refusal,
-  send_loan, send_return, send_withdrawal, with_server,
+  Depot, admin, column, new_cataloger, new_depot, new_holds, new_library, new_title, new_volume,
+  pulls, refusal, send_loan, send_return, send_withdrawal, with_server,
 }
 
 with scenarios
@@ -56,6 +56,18 @@ test "a copy with no other work is chosen, however many bound or absent ones com
     new_holds(north, a, ["ann", "bo"])
     expect send_withdrawal(north, "a").status() == 200 and send_loan(a, "b").status() == 201
     expect pulls() == ["A y"]
+  })
+}
+
+test "of many copies that are all bound, the one with the fewest works is chosen" {
+  with_server(() => {
+    Depot { north, a, b, c, .. } = new_depot()
+    for n in 1..=9 { new_volume("V{n}", north, [a, b, c]) }
+    new_volume("W1", north, [a, b])
+    new_holds(north, a, ["ann"])
+    expect pulls() == ["A W1"]
+    expect send_withdrawal(north, "W1").status() == 200
+    expect pulls() == ["A V1"]
   })
 }
 

@@ -1,7 +1,7 @@
 import server/scenarios
 import ./helpers {
-  admin, copies_of, new_holds, new_library, new_title, new_volume, refusal, send_contents,
-  send_loan, send_relink, send_return, with_server, works_in,
+  Depot, admin, copies_of, new_depot, new_holds, new_library, new_title, new_volume, refusal,
+  send_contents, send_loan, send_relink, send_return, with_server, works_in,
 }
 
 with scenarios
@@ -35,6 +35,16 @@ test "a relink in a bound volume leaves its other works where they are" {
 
     _ = send_relink("v1", c, a)
     expect works_in("v1") == ["A", "D"]
+  })
+}
+
+test "a relink from a title to itself changes nothing, even in its only copy" {
+  with_server(() => {
+    Depot { north, a, b, .. } = new_depot()
+    new_volume("N1", north, [b, a])
+    reply = send_relink("N1", a, a)
+    expect reply.status() == 200 and reply.json_at("left_without_copies") == "[]"
+    expect works_in("N1") == ["B", "A"]
   })
 }
 

@@ -1,8 +1,8 @@
 import server/scenarios
 import server/test_db
 import ./helpers {
-  Branch, copies_of, new_library, new_title, new_volume, refusal, send_list, with_server,
-  withdrawn_in,
+  Depot, copies_of, new_depot, new_holds, new_library, new_title, new_volume, refusal, send_list,
+  send_loan, with_server, withdrawn_in,
 }
 
 with scenarios
@@ -20,6 +20,21 @@ test "a list with all of a work's copies leaves the last one sent, and its trial
 
     expect send_list(north, ["v3", "v1", "v2", "v3"]).body == trial.body
     expect copies_of(emma) == ["v2"]
+  })
+}
+
+test "a list finds a spare behind any number of copies that are out, withdrawn or in the list" {
+  with_server(() => {
+    Depot { north, south, a, .. } = new_depot()
+    new_volume("A1", south, [a])
+    for n in 1..=6 { new_volume("B{n}", north, [a]) }
+    new_holds(south, a, ["bo"])
+    expect send_loan(a, "B6").status() == 201
+
+    expect withdrawn_in(send_list(north, ["B2", "B3", "B4", "B5"])) == ["B2", "B3", "B4", "B5"]
+    expect withdrawn_in(send_list(north, ["B1"])) == ["B1"]
+    expect send_list(south, ["A1"]).body
+      == `{"withdrawn":[],"refused":[{"barcode":"A1","reason":"last_copy","last_copy_of":[1]}]}`
   })
 }
 
@@ -60,7 +75,7 @@ test "a trial doesn't use up its idempotency key, and is answered afresh each ti
     north = new_library("North")
     emma = new_title(north, "Emma")
     new_volume("v1", north, [emma])
-    keyed = Branch { ..north, desk: north.desk.with_header("idempotency-key", "k") }
+    keyed = north.with_key("k")
     expect withdrawn_in(send_list(keyed, ["v1"], is_trial: true)).is_empty()
 
     new_volume("v2", north, [emma])
@@ -79,7 +94,7 @@ test "whatever fails, a list goes whole or not at all, and its retry gets the sa
     barcodes: List<Text> = ["v1", "v2", "v3"]
     for barcode in barcodes { new_volume(barcode, north, [emma]) }
 
-    keyed = Branch { ..north, desk: north.desk.with_header("idempotency-key", "k") }
+    keyed = north.with_key("k")
     first = simulate(() => send_list(keyed, barcodes))
     has_gone = copies_of(emma) != barcodes
     if has_gone { expect copies_of(emma) == ["v3"] }

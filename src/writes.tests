@@ -1,30 +1,28 @@
 // No write is carried out while its query or its body is ignored.
 import json
-import server/scenarios { TestClient }
+import server/scenarios { TestClient, anonymous }
 import server/test_db
 import ./helpers {
-  Branch, admin, list_body, loan_body, new_cataloger, new_holds, new_library, new_title, new_volume,
-  send_list, volume_body, with_server, withdrawn_in,
+  Depot, admin, list_body, loan_body, new_depot, new_holds, new_volume, send_list, volume_body,
+  with_server, withdrawn_in,
 }
 
 with scenarios
 
 const trial: Str = `{"is_trial": true}`
 
-data Depot { north: Branch, south: Branch, cataloger: TestClient, a: Int, b: Int, c: Int }
-
-fn new_depot() -> Depot {
-  (north, south) = (new_library("North"), new_library("South"))
-  (a, b, c) = (new_title(north, "A"), new_title(north, "B"), new_title(north, "C"))
-  new_volume("N1", north, [a])
-  new_volume("S1", south, [a])
-  for barcode in ["M1", "M2"] { new_volume(barcode, north, [c]) }
-  Depot { north, south, cataloger: new_cataloger(), a, b, c }
+// Any one of its volumes could be withdrawn.
+fn depot_with_spares() -> Depot {
+  depot = new_depot()
+  new_volume("N1", depot.north, [depot.a])
+  new_volume("S1", depot.south, [depot.a])
+  for barcode in ["M1", "M2"] { new_volume(barcode, depot.north, [depot.c]) }
+  depot
 }
 
 test "a trial that's asked for in the wrong place is refused, and changes nothing" {
   with_server(() => {
-    Depot { north, south, cataloger, a, b, c } = new_depot()
+    Depot { north, south, cataloger, a, b, c } = depot_with_spares()
     expect north.desk.post("/withdrawals?is_trial=true", list_body(["N1"])).status() == 400
     expect north.desk.post("/withdrawals?trial=1", list_body(["N1"])).status() == 400
     expect north.desk.post("/volumes/N1/withdrawal?is_trial=true", "").status() == 400
@@ -50,6 +48,26 @@ test "a trial that's asked for in the wrong place is refused, and changes nothin
         .put("last_copy_of", [c])
         .finish()
     expect reply.int_at("refused.size") == 1
+  })
+}
+
+test "a write that's refused for its query doesn't use up its idempotency key" {
+  with_server(() => {
+    Depot { north, a, .. } = new_depot()
+    desk = north.with_key("k3").desk
+    expect desk.post("/titles/{a}/holds?x=1", `{"reader":"ann"}`).status() == 400
+    expect desk.post("/titles/{a}/holds", `{"reader":"ann"}`).status() == 201
+  })
+}
+
+test "a query is refused after the caller is checked, and before the title is looked up" {
+  with_server(() => {
+    Depot { north, cataloger, .. } = new_depot()
+    body: Str = `{"duplicate_id":1}`
+    expect anonymous().post("/titles/9/merge?x=1", body).status() == 401
+    expect north.desk.post("/titles/9/merge?x=1", body).status() == 403
+    expect cataloger.post("/titles/9/merge?x=1", body).status() == 400
+    expect cataloger.post("/titles/9/merge", body).status() == 404
   })
 }
 
@@ -101,7 +119,7 @@ test "every write refuses any query, and any part of a body that it wouldn't rea
   set_time_limit(5m)
   nothing = each("", `{}`, " \{ }\n")
   with_server(() => {
-    writes = every_write(new_depot())
+    writes = every_write(depot_with_spares())
 
     // A route that's added later has to join the list.
     for (method, route) in scenarios.served_routes() {
