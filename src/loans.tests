@@ -1,8 +1,9 @@
-import server/scenarios
+import tasks
+import server/scenarios { Reply, TestClient }
 import ./helpers {
-  admin, column, loan_body, new_cataloger, new_holds, new_library, new_title, new_volume,
-  readers_of, refusal, send_loan, send_merge, send_return, send_withdrawal, with_server,
-  with_upgraded_server,
+  Depot, admin, column, loan_body, new_cataloger, new_depot, new_holds, new_library, new_title,
+  new_volume, pulls, readers_of, refusal, send_contents, send_loan, send_merge, send_relink,
+  send_return, send_withdrawal, with_server, with_upgraded_server,
 }
 
 with scenarios
@@ -206,5 +207,182 @@ test "a volume and a line from an older build can be lent" {
   with_upgraded_server(20, rows, () => {
     expect send_loan(1, "v1").text_at("reader") == "bo"
     expect readers_of(1) == ["ann"]
+  })
+}
+
+// ## Two lines that share a bound volume
+
+fn lend_at(depot: Depot, title_id: Int, barcode: Str) -> Reply {
+  depot.cataloger.post("/titles/{title_id}/loans", loan_body(barcode))
+}
+
+fn return_at(depot: Depot, barcode: Str) -> Reply {
+  depot.cataloger.post("/volumes/{barcode}/return", "")
+}
+
+fn loans_of(client: TestClient) -> List<Text> { column(client.get("/loans"), "items", "barcode") }
+
+// ann and then cy wait for A, and bo-7731 and then ann for B. S1 holds both, and is B's only copy.
+fn depot_with_two_lines() -> Depot {
+  depot = new_depot()
+  Depot { north, south, a, b, c, .. } = depot
+  new_volume("N1", north, [a])
+  new_volume("N2", north, [c])
+  new_volume("S1", south, [a, b])
+  new_holds(north, a, ["ann"])
+  new_holds(south, b, ["bo-7731"])
+  new_holds(south, a, ["cy"])
+  new_holds(north, b, ["ann"])
+  depot
+}
+
+// Later, ann has N1 and bo-7731 has S1. B has been merged into A, for which cy and ann wait.
+fn depot_with_both_copies_out() -> Depot {
+  depot = depot_with_two_lines()
+  expect lend_at(depot, depot.a, "N1").status() == 201
+  expect lend_at(depot, depot.b, "S1").status() == 201
+  expect send_merge(depot.a, depot.b).json_at("dropped_hold_ids") == "[]"
+  depot
+}
+
+test "only the depot's staff lend, and only a copy of a title that someone waits for" {
+  with_server(() => {
+    depot = depot_with_two_lines()
+    Depot { north, a, c, .. } = depot
+    expect pulls() == ["A N1", "B S1"]
+    expect refusal(lend_at(depot, c, "N2")) == "409 nobody_waiting"
+    expect refusal(lend_at(depot, a, "N2")) == "409 not_linked"
+    expect refusal(lend_at(depot, a, "X9")) == "422 unknown_volume"
+    expect north.desk.post("/titles/{a}/loans", loan_body("N1")).status() == 403
+    expect north.desk.post("/volumes/N1/return", "").status() == 403
+    expect north.desk.get("/pulls").status() == 403
+  })
+}
+
+test "the first reader gets a copy, and the next can't have the one that an earlier reader needs" {
+  with_server(() => {
+    depot = depot_with_two_lines()
+    Depot { north, cataloger, a, b, .. } = depot
+    loan = lend_at(depot, a, "N1")
+    expect loan.status() == 201
+    expect loan.int_at("library_id") == north.id and loan.text_at("reader") == "ann"
+    expect loan.text_at("lent_at").starts_with("2027-03-01")
+    expect loan.text_at("due_at") == loan.text_at("lent_at").replace("03-01", "03-29")
+    expect loan.json_at("served_hold_ids") == "[1]"
+    expect readers_of(a) == ["cy"] and readers_of(b) == ["bo-7731", "ann"]
+
+    view = cataloger.get("/titles/{a}")
+    expect column(view, "copies", "barcode") == ["N1", "S1"]
+    expect view.text_at("copies.0.due_at") == loan.text_at("due_at")
+    expect not view.json_at("copies.1").contains("due_at")
+
+    expect refusal(lend_at(depot, a, "N1")) == "409 on_loan"
+    expect refusal(lend_at(depot, a, "S1")) == "409 earlier_reader"
+    expect pulls() == ["B S1"]
+  })
+}
+
+test "a volume that's lent can't be withdrawn or relinked, and is no spare for a bound one" {
+  with_server(() => {
+    depot = depot_with_two_lines()
+    Depot { north, south, cataloger, a, b, c } = depot
+    expect south.desk.get("/volumes/S1/withdrawal").json_at("last_copy_of") == "[{b}]"
+    expect lend_at(depot, a, "N1").status() == 201
+
+    expect refusal(send_withdrawal(north, "N1")) == "409 on_loan"
+    expect north.desk.get("/volumes/N1/withdrawal").text_at("reason") == "on_loan"
+    expect refusal(send_withdrawal(south, "N1")) == "403 not_owner"
+
+    answer = south.desk.get("/volumes/S1/withdrawal")
+    expect answer.text_at("reason") == "last_copy" and answer.json_at("last_copy_of") == "[{a},{b}]"
+
+    expect refusal(send_relink("N1", a, c)) == "409 on_loan"
+    expect refusal(send_contents("N1", [c])) == "409 on_loan"
+    expect cataloger.put("/volumes/N1/tray", `{"tray":"T9"}`).status() == 200
+  })
+}
+
+test "a bound volume serves two of a reader's holds, and no other library learns who has it" {
+  with_server(() => {
+    depot = depot_with_two_lines()
+    Depot { north, south, cataloger, a, b, .. } = depot
+    expect lend_at(depot, a, "N1").status() == 201
+    new_holds(south, a, ["bo-7731"])
+
+    loan = lend_at(depot, b, "S1")
+    expect loan.status() == 201 and loan.text_at("reader") == "bo-7731"
+    expect loan.json_at("served_hold_ids") == "[2,5]"
+    expect readers_of(a) == ["cy"] and readers_of(b) == ["ann"] and pulls().is_empty()
+
+    expect loans_of(north.desk) == ["N1"] and loans_of(south.desk) == ["S1"]
+    expect loans_of(cataloger) == ["N1", "S1"]
+    for path in ["/loans", "/titles/{a}", "/titles/{b}", "/volumes/S1"] {
+      view = north.desk.get(path)
+      expect view.status() == 200 and not view.contains("bo-7731")
+    }
+  })
+}
+
+test "a merge ends neither title's loan" {
+  with_server(() => {
+    Depot { cataloger, a, .. } = depot_with_both_copies_out()
+    expect readers_of(a) == ["cy", "ann"]
+    expect column(cataloger.get("/loans"), "items", "title_id") == ["{a}", "{a}"]
+  })
+}
+
+test "a volume comes back to its latest tray, and is then a spare and can be pulled" {
+  with_server(() => {
+    depot = depot_with_both_copies_out()
+    Depot { north, cataloger, a, .. } = depot
+    expect cataloger.put("/volumes/N1/tray", `{"tray":"T9"}`).status() == 200
+
+    returned = return_at(depot, "N1")
+    expect returned.status() == 200 and returned.text_at("tray") == "T9"
+    expect not returned.body.contains("due_at")
+    expect refusal(return_at(depot, "N1")) == "409 not_on_loan"
+    expect loans_of(north.desk).is_empty() and readers_of(a) == ["cy", "ann"]
+    expect refusal(send_withdrawal(north, "N1")) == "409 last_copy"
+
+    expect return_at(depot, "S1").status() == 200
+    expect north.desk.get("/volumes/N1/withdrawal").json_at("is_allowed") == "true"
+    expect pulls() == ["A N1"] and cataloger.get("/pulls").int_at("items.0.hold_id") == 3
+  })
+}
+
+test "a volume that's out is listed for its reader's library, and a relink counts it as a copy" {
+  with_server(() => {
+    depot = depot_with_two_lines()
+    Depot { north, south, a, c, .. } = depot
+    new_volume("N3", north, [c])
+    new_holds(south, c, ["dee"])
+    expect lend_at(depot, c, "N3").status() == 201
+    expect loans_of(south.desk) == ["N3"] and loans_of(north.desk).is_empty()
+    expect send_relink("N2", c, a).json_at("left_without_copies") == "[]"
+  })
+}
+
+test "of two loans of a volume at once, or a loan and its withdrawal, just one goes ahead" {
+  set_time_limit(5m)
+  with_server(() => {
+    depot = depot_with_both_copies_out()
+    Depot { south, a, c, .. } = depot
+    for barcode in ["N1", "S1"] { expect return_at(depot, barcode).status() == 200 }
+    expect send_relink("N2", c, a).status() == 200  // So that S1 has a spare once N1 is out.
+
+    loans = simulate(only: [], () => tasks.map_index(2, _ => lend_at(depot, a, "N1")))
+    expect loans.filter(loan => loan.status() == 201).map(loan => loan.text_at("reader")) == ["cy"]
+    expect loans.filter(loan => loan.status() != 201).map(refusal) == ["409 on_loan"]
+    expect readers_of(a) == ["ann"]
+
+    (loan, withdrawal) = simulate(
+      only: [],
+      () => tasks.all(() => lend_at(depot, a, "S1"), () => send_withdrawal(south, "S1")),
+    )
+    if loan.status() == 201 {
+      expect refusal(withdrawal) == "409 on_loan"
+    } else {
+      expect refusal(loan) == "409 already_withdrawn" and withdrawal.status() == 200
+    }
   })
 }
