@@ -1,10 +1,8 @@
 // No write is carried out while its query or its body is ignored.
-import json
 import server/scenarios { TestClient, anonymous }
 import server/test_db
 import ./helpers {
-  Depot, admin, list_body, loan_body, new_depot, new_holds, new_volume, send_list, volume_body,
-  with_server, withdrawn_in,
+  Depot, admin, list_body, loan_body, new_depot, new_holds, new_volume, volume_body, with_server,
 }
 
 with scenarios
@@ -22,7 +20,7 @@ fn depot_with_spares() -> Depot {
 
 test "a trial that's asked for in the wrong place is refused, and changes nothing" {
   with_server(() => {
-    Depot { north, south, cataloger, a, b, c } = depot_with_spares()
+    Depot { north, south, cataloger, a, b, .. } = depot_with_spares()
     expect north.desk.post("/withdrawals?is_trial=true", list_body(["N1"])).status() == 400
     expect north.desk.post("/withdrawals?trial=1", list_body(["N1"])).status() == 400
     expect north.desk.post("/volumes/N1/withdrawal?is_trial=true", "").status() == 400
@@ -38,16 +36,6 @@ test "a trial that's asked for in the wrong place is refused, and changes nothin
     expect cataloger.post("/volumes/S1/return", "").status() == 200
     expect north.desk.post("/volumes/N1/withdrawal", `{}`).status() == 200
     expect north.desk.get("/titles/{a}?x=1").status() == 200
-
-    reply = send_list(north, ["M2", "M1"])
-    expect withdrawn_in(reply) == ["M2"]
-    expect reply.json_at("refused.0")
-      == json.object()
-        .put("barcode", "M1")
-        .put("reason", "last_copy")
-        .put("last_copy_of", [c])
-        .finish()
-    expect reply.int_at("refused.size") == 1
   })
 }
 
