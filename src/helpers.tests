@@ -3,7 +3,7 @@
 import json
 import sql
 import server/db { Schema }
-import server/scenarios { Reply, TestClient, as_user }
+import server/scenarios { Reply, TestClient, as_user, wait }
 import server/test_db
 import ./database
 import ./main
@@ -18,6 +18,19 @@ pub fn with_server(scene: fn()) {
 pub fn with_upgraded_server(step_count: Int, inserts: [Sql], scene: fn()) {
   steps = database.Migrations.steps[..step_count]
   test_db.run(main.main, steps, settings: ["ADMIN_TOKEN={admin_token}"], inserts: inserts, scene)
+}
+
+// Has another program take a lock, and keep it for a while. That's how a scene makes a statement
+// wait, since they otherwise take no time.
+pub fn keep_locked(lock: Sql, time: Duration) {
+  var database = test_db.of_scene()
+  database.idle_transaction_timeout = none
+  with db.Pool = db.new_pool(), db.Db = database {
+    db.transaction_no_retry(tx => {
+      _ = tx.execute_and_count(db.unchecked(lock))
+      wait(time)
+    })
+  }
 }
 
 pub fn with_token(name: Str, token: Str) -> TestClient {

@@ -1,7 +1,6 @@
 import tasks
 import server/scenarios { TestClient, wait }
-import server/test_db
-import ./helpers { admin, new_cataloger, new_library, new_title, refusal, with_server }
+import ./helpers { admin, keep_locked, new_cataloger, new_library, new_title, refusal, with_server }
 
 with scenarios
 
@@ -69,26 +68,13 @@ test "any kind of space separates a search's words" {
   })
 }
 
-// Makes every statement on titles wait, since a scene's statements otherwise take no time.
-fn lock_titles(time: Duration) {
-  var database = test_db.of_scene()
-  database.idle_transaction_timeout = none
-  with db.Pool = db.new_pool(), db.Db = database {
-    db.transaction_no_retry(tx => {
-      statement: Sql = "lock table title"
-      tx.execute(db.unchecked(statement))
-      wait(time)
-    })
-  }
-}
-
 test "however slow searches are, and whoever sends them, they're answered and other work goes on" {
   set_time_limit(2m)
   library_count = each(1, 8)
   with_server(() => {
     desks = List.filled_by(library_count, n => new_library("L{n}").desk)
     _ = tasks.all(
-      () => lock_titles(10s),
+      () => keep_locked("lock table title", 10s),
       () => {
         wait(1s)
         statuses = tasks.map_index(48, n => desks[n % desks.size].get("/titles?q=emma").status())
@@ -107,7 +93,7 @@ test "a search that gets no turn in 25 s is refused" {
   with_server(() => {
     desk = new_library("North").desk
     (_, replies) = tasks.all(
-      () => lock_titles(28s),
+      () => keep_locked("lock table title", 28s),
       () => {
         wait(1s)
         tasks.map_index(4, _ => desk.with_timeout(1m).get("/titles?q=emma"))

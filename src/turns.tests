@@ -1,27 +1,13 @@
 // Waiting for the depot doesn't cost a reader their turn.
 import random
-import sql
 import tasks
-import server/db
 import server/scenarios { TestClient, set_peer, wait }
-import server/test_db
 import ./helpers {
-  Branch, admin, with_token, new_library, new_title, readers_of, send_hold, send_merge, with_server,
+  Branch, admin, keep_locked, new_library, new_title, readers_of, send_hold, send_merge,
+  with_server, with_token,
 }
 
 with scenarios
-
-// Has another program take a lock, and keep it for a while.
-fn keep_locked(lock: Sql, time: Duration) {
-  var database = test_db.of_scene()
-  database.idle_transaction_timeout = none
-  with db.Pool = db.new_pool(), db.Db = database {
-    db.transaction_no_retry(tx => {
-      _ = tx.execute_and_count(db.unchecked(lock))
-      wait(time)
-    })
-  }
-}
 
 test "a hold that has to wait stays ahead of one that came a second later" {
   with_server(() => {
