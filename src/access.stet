@@ -210,17 +210,6 @@ pub fn copy_links() -> sql.Rows<Links> {
     """)
 }
 
-// The copies that are on the shelf. One that's out may never come back, so it's no spare.
-//
-// This looks up each link's own volume, and leaves Postgres no join to plan. Until it has counted
-// the volumes, it guesses that hardly any are on the shelf, and would read them all for each title.
-pub fn shelved_links() -> sql.Rows<Links> {
-  links().where("""
-    (select volume.withdrawn_at is null and volume.due_at is null
-      from {volumes()} where volume.barcode = volume_title.barcode)
-    """)
-}
-
 pub fn links_to_edit(_: Cataloger) -> sql.Writable<Links, sql.Everyone> { Links.rows() }
 
 // ## Holds

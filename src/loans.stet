@@ -12,8 +12,9 @@ import ./access { Barcode, Cataloger, HoldId, LibraryId, LoanId, Login, Member, 
 import ./fields { Paging }
 import ./lending { Offer, Refusal, Request }
 import ./lines { Hold }
+import ./shelf { Volume }
 import ./titles
-import ./volumes { Volume, VolumeView }
+import ./volumes { VolumeView }
 import ./writes
 
 pub fn add_routes(edit router: http.Router<Login>) {

@@ -8,6 +8,7 @@ import server/verbs { Verbs }
 import ./access { Barcode, Cataloger, HoldId, LibraryId, Login, TitleId }
 import ./database
 import ./fields { Paging }
+import ./shelf
 
 pub fn add_routes(edit router: http.Router<Login>) { router.query("GET /pulls", list_pulls) }
 
@@ -44,7 +45,7 @@ fn list_pulls(cataloger: Cataloger, edit tx: Tx, paging: Paging) -> Page<Pull> {
               select link.barcode from {access.links()} link
               where link.title_id = head.title_id order by link.barcode collate "C" offset 0) sorted
             where (
-              select volume.withdrawn_at is null and volume.due_at is null
+              select {shelf.is_on_shelf}
               from {access.volumes()} where volume.barcode = sorted.barcode)
             limit 8) early
           where (
@@ -52,7 +53,7 @@ fn list_pulls(cataloger: Cataloger, edit tx: Tx, paging: Paging) -> Page<Pull> {
             where other.barcode = early.barcode and other.title_id <> head.title_id limit 1) is null
           limit 1)
         union all
-        (select link.barcode from {access.shelved_links()} link
+        (select link.barcode from {shelf.shelved_links()} link
           where link.title_id = head.title_id
             and jsonb_path_exists(
               (select by_barcode from {claims(cataloger)} claims) -> link.barcode,
@@ -62,7 +63,7 @@ fn list_pulls(cataloger: Cataloger, edit tx: Tx, paging: Paging) -> Page<Pull> {
           limit 1)
         limit 1) best
     where (
-      select 1 from {access.shelved_links()} link
+      select 1 from {shelf.shelved_links()} link
       where link.title_id = head.title_id limit 1) is not null
     """
   tx.page<Pull>(pulls, "hold_id", paging.page())
@@ -105,7 +106,7 @@ fn claims(cataloger: Cataloger) -> sql.Rows<Claims> {
           cross join lateral (
             select array_agg(shelved.barcode) as barcodes
             from (
-              select link.barcode from {access.shelved_links()} link
+              select link.barcode from {shelf.shelved_links()} link
               where link.title_id = waiting.title_id limit 2) shelved) found
         where cardinality(found.barcodes) = 1
         group by 1, 2) claimed

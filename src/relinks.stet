@@ -4,8 +4,9 @@ import json { Json }
 import server/db { Tx }
 import server/http { WithSlashes }
 import ./access { Cataloger, Login, TitleId }
+import ./shelf { Volume }
 import ./titles
-import ./volumes { Contents, Volume, VolumeView }
+import ./volumes { Contents, VolumeView }
 import ./writes
 
 pub fn add_routes(edit router: http.Router<Login>) {

@@ -9,6 +9,7 @@ import ./access { Barcode, Cataloger, LibraryId, Login, TitleId }
 import ./fields { Code, PathCode }
 import ./libraries
 import ./retention
+import ./shelf { Volume }
 import ./titles
 import ./writes
 
@@ -16,14 +17,6 @@ pub fn add_routes(edit router: http.Router<Login>) {
   writes.add(edit router, "POST /volumes", add_volume)
   router.query("GET /volumes/:barcode*", show_volume)
   writes.add(edit router, "PUT /volumes/:barcode*/tray", move_to_tray)
-}
-
-pub data Volume is Row {
-  barcode: Barcode,
-  owner_id: LibraryId,
-  tray: Text,
-  withdrawn_at: Moment?,
-  due_at: Moment?,  // Only while it's out.
 }
 
 pub fn look_up(edit tx: Tx, barcode: Str) -> Volume? {
@@ -129,7 +122,7 @@ pub fn works_with_copies(edit tx: Tx, volume: Volume) -> List<retention.Work> {
   tx.all<retention.Work>("""
     select link.title_id as id,
       array(
-        select shelved.barcode from {access.shelved_links()} shelved
+        select shelved.barcode from {shelf.shelved_links()} shelved
         where shelved.title_id = link.title_id limit 2) as copies
     from {access.links()} link where link.barcode = {volume.barcode} order by link.position
     """)

@@ -7,6 +7,7 @@ import server/row_ids
 import ./access { Barcode, Librarian, Login, TitleId }
 import ./database
 import ./fields { PathCode }
+import ./shelf
 import ./weeding { Batch, Listed, Ruling }
 import ./writes
 
@@ -100,16 +101,14 @@ fn with_spares(edit tx: Tx, works: [TitleId], listed: [PathCode]) -> List<TitleI
           where link.title_id = work.id order by link.barcode desc limit 4) latest
         where latest.barcode not in (select unnest({listed}::text[]))
           and (
-            select volume.withdrawn_at is null and volume.due_at is null
+            select {shelf.is_on_shelf}
             from {access.volumes()} where volume.barcode = latest.barcode)))
       or exists (
         select 1 from {access.links()} link
         where link.title_id = work.id
           and link.barcode not in (select unnest({listed}::text[]))
           and link.barcode not in (
-            select unnest(array(
-              select volume.barcode from {access.volumes()}
-              where (volume.withdrawn_at is not null or volume.due_at is not null))))
+            select unnest(array(select volume.barcode from {shelf.absent_volumes()})))
         offset 0))
     """)
 }

@@ -7,7 +7,8 @@ import server/row
 import server/verbs { Verbs }
 import ./access { Librarian, LibraryId, Login, Member, TitleId }
 import ./retention { Candidate, Refusal, Work, Works }
-import ./volumes { Volume, VolumeView }
+import ./shelf { Volume }
+import ./volumes { VolumeView }
 import ./writes
 
 pub fn add_routes(edit router: http.Router<Login>) {

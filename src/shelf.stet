@@ -1,0 +1,32 @@
+// Whether a volume is on the shelf. Only one that is can be lent, or be a spare for another, since
+// one that's out may never come back.
+//
+// The database's own rules say this again, on purpose, so that one slip can't get past both. So a
+// new way off the shelf also needs a migration, which replaces the rule
+// last_copy_stays_for_each_work and the index off_the_shelf.
+import sql { Row }
+import ./access { Barcode, LibraryId, Links, Volumes }
+
+pub data Volume is Row {
+  barcode: Barcode,
+  owner_id: LibraryId,
+  tray: Text,
+  withdrawn_at: Moment?,
+  due_at: Moment?,  // Only while it's out.
+}
+
+// For a statement that has the table `volume`.
+pub const is_on_shelf: Sql = "volume.withdrawn_at is null and volume.due_at is null"
+
+// The links of the copies that are on the shelf.
+//
+// This looks up each link's own volume, and leaves Postgres no join to plan. Until it has counted
+// the volumes, it guesses that hardly any are on the shelf, and would read them all for each title.
+pub fn shelved_links() -> sql.Rows<Links> {
+  access.links().where(
+    "(select {is_on_shelf} from {access.volumes()} where volume.barcode = volume_title.barcode)"
+  )
+}
+
+// Postgres reads these from the index off_the_shelf, for as long as the two conditions agree.
+pub fn absent_volumes() -> sql.Rows<Volumes> { access.volumes().where("not ({is_on_shelf})") }
