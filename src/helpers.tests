@@ -1,12 +1,14 @@
-// What the scenes share. A scene runs the real server beside an empty database, on a simulated
-// network and clock.
+// What the tests share. Most are scenes, which run the real server beside an empty database, on a
+// simulated network and clock.
 import json
 import sql
 import server/db { Schema }
 import server/scenarios { Reply, TestClient, as_user, wait }
 import server/test_db
+import ./access { Barcode, LibraryId }
 import ./database
 import ./main
+import ./shelf { Volume }
 
 const admin_token: Str = "the-admin-token-for-tests"
 
@@ -101,6 +103,22 @@ pub fn volume_body(barcode: Str, owner_id: Int, title_ids: [Int]) -> Text {
 
 pub fn new_volume(barcode: Str, owner: Branch, title_ids: [Int]) {
   expect admin().post("/volumes", volume_body(barcode, owner.id, title_ids)).status() == 201
+}
+
+// A volume as it would be loaded, for a test that has no server.
+pub fn volume_row(
+  barcode: Str,
+  owner_id: Int = 1,
+  is_withdrawn: Bool = false,
+  is_on_loan: Bool = false,
+) -> Volume {
+  Volume {
+    barcode: Barcode(barcode),
+    owner_id: LibraryId(owner_id),
+    tray: "T1",
+    withdrawn_at: if is_withdrawn { Moment.epoch() } else { none },
+    due_at: if is_on_loan { Moment.epoch() } else { none },
+  }
 }
 
 // One field of each item in a list of the reply's.

@@ -1,20 +1,15 @@
 // Who a volume is lent to, if anyone, and which holds that ends. Nothing here touches the database.
 import sql { Row }
-import ./access { Barcode, HoldId, TitleId }
+import ./access { HoldId, TitleId }
 import ./lines { Hold, is_same_reader }
 import ./retention { Work }
+import ./shelf { Volume }
 
 // A hold, with the title that it's for.
 pub data Request is Row { title_id: TitleId, hold: Hold }
 
 // A volume that might be lent, all of its works, and every hold on any of them, in any order.
-pub data Offer {
-  barcode: Barcode,
-  is_withdrawn: Bool,
-  is_on_loan: Bool,
-  works: List<Work>,
-  requests: List<Request>,
-}
+pub data Offer { volume: Volume, works: List<Work>, requests: List<Request> }
 
 pub type Refusal = already_withdrawn | on_loan | not_linked | nobody_waiting | earlier_reader
 pub type Decision = lend(Hold) | refuse(Refusal)
@@ -23,7 +18,7 @@ pub type Decision = lend(Hold) | refuse(Refusal)
 pub fn Offer.decide(self, title_id: TitleId) -> Decision {
   // A loan is of a volume on the shelf that holds the title, and goes to the first in line.
   claim if result is :lend(hold) {
-    @is_shelved()
+    @volume.is_shelved()
       and @has_work(title_id)
       and @is_first(title_id, hold)
       and not @takes_last_copy(hold)
@@ -32,13 +27,13 @@ pub fn Offer.decide(self, title_id: TitleId) -> Decision {
   // A refusal gives the first reason that's true, so a loan with none against it goes ahead.
   claim if result is :refuse(reason) {
     match reason {
-      :already_withdrawn => @is_withdrawn
-      :on_loan => not @is_withdrawn and @is_on_loan
-      :not_linked => @is_shelved() and not @has_work(title_id)
-      :nobody_waiting => @is_shelved()
+      :already_withdrawn => @volume.is_withdrawn()
+      :on_loan => not @volume.is_withdrawn() and @volume.is_on_loan()
+      :not_linked => @volume.is_shelved() and not @has_work(title_id)
+      :nobody_waiting => @volume.is_shelved()
         and @has_work(title_id)
         and every request in @requests { request.title_id != title_id }
-      :earlier_reader => @is_shelved() and @has_work(title_id) and any first in @requests {
+      :earlier_reader => @volume.is_shelved() and @has_work(title_id) and any first in @requests {
         @is_first(title_id, first.hold) and @takes_last_copy(first.hold)
       }
     }
@@ -50,7 +45,7 @@ pub fn Offer.decide(self, title_id: TitleId) -> Decision {
     every other in @requests {
       every work in @works {
         if work.id == other.title_id and is_earlier_rival(other.hold, hold) {
-          work.copies.size - work.copies.count(barcode => barcode == @barcode) >= 1
+          work.copies.size - work.copies.count(barcode => barcode == @volume.barcode) >= 1
         }
       }
     }
@@ -65,16 +60,18 @@ pub fn Offer.decide(self, title_id: TitleId) -> Decision {
     }
   }
 
-  if @is_withdrawn { return :refuse(:already_withdrawn) }
-  if @is_on_loan { return :refuse(:on_loan) }
+  match @volume.whereabouts() {
+    :withdrawn => return :refuse(:already_withdrawn)
+    :on_loan => return :refuse(:on_loan)
+    :on_shelf => {}
+  }
+
   if not @works.any(work => work.id == title_id) { return :refuse(:not_linked) }
 
   first = @first_in_line(title_id) else return :refuse(:nobody_waiting)
   if @is_needed_before(first) { return :refuse(:earlier_reader) }
   :lend(first)
 }
-
-spec fn Offer.is_shelved(self) -> Bool { not @is_withdrawn and not @is_on_loan }
 
 spec fn Offer.has_work(self, title_id: TitleId) -> Bool {
   any work in @works { work.id == title_id }
@@ -95,7 +92,7 @@ spec fn is_earlier_rival(other: Hold, hold: Hold) -> Bool {
 spec fn Offer.takes_last_copy(self, hold: Hold) -> Bool {
   any other in @requests {
     is_earlier_rival(other.hold, hold) and any work in @works {
-      work.id == other.title_id and not any spare in work.copies { spare != @barcode }
+      work.id == other.title_id and not any spare in work.copies { spare != @volume.barcode }
     }
   }
 }
@@ -107,7 +104,7 @@ fn Offer.first_in_line(self, title_id: TitleId) -> Hold? {
 
 // True if someone else asked earlier for a work that has no other copy on the shelf.
 fn Offer.is_needed_before(self, hold: Hold) -> Bool {
-  scarce = @works.filter(work => work.copies.all(barcode => barcode == @barcode))
+  scarce = @works.filter(work => work.copies.all(barcode => barcode == @volume.barcode))
   scarce_ids = Set.of(scarce.map(work => work.id))
   @requests.any(other => {
     other.hold.id.value < hold.id.value

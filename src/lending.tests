@@ -1,4 +1,5 @@
-import ./access { LibraryId }
+import ./access { Barcode, LibraryId }
+import ./helpers { volume_row }
 
 const a = TitleId(0)
 const b = TitleId(1)
@@ -16,12 +17,12 @@ fn request(id: Int, title_id: TitleId, reader: Str, library_id: Int = 1) -> Requ
 
 // The volume v1, which is the only copy of a. It's bound with b, which has these on the shelf.
 fn offer(requests: [Request], copies_of_b: List<Text> = ["v1"]) -> Offer {
-  barcode = Barcode("v1")
+  volume = volume_row("v1")
   works = [
-    Work { id: a, copies: [barcode] },
+    Work { id: a, copies: [volume.barcode] },
     Work { id: b, copies: copies_of_b.map(code => Barcode(code)) },
   ]
-  Offer { barcode, is_withdrawn: false, is_on_loan: false, works, requests }
+  Offer { volume, works, requests }
 }
 
 test "the earliest hold on the title is served, even by the last copy" {
@@ -30,8 +31,9 @@ test "the earliest hold on the title is served, even by the last copy" {
 }
 
 test "the first refusal that applies is given" {
-  out = Offer { ..offer([]), is_on_loan: true }
-  expect Offer { ..out, is_withdrawn: true }.decide(TitleId(9)) == :refuse(:already_withdrawn)
+  out = Offer { ..offer([]), volume: volume_row("v1", is_on_loan: true) }
+  gone = Offer { ..offer([]), volume: volume_row("v1", is_withdrawn: true, is_on_loan: true) }
+  expect gone.decide(TitleId(9)) == :refuse(:already_withdrawn)
   expect out.decide(TitleId(9)) == :refuse(:on_loan)
   expect offer([]).decide(TitleId(9)) == :refuse(:not_linked)
   expect offer([request(1, b, "bo")]).decide(a) == :refuse(:nobody_waiting)

@@ -92,9 +92,7 @@ fn lend(cataloger: Cataloger, edit tx: Tx, id: TitleId, new: NewLoan) -> Created
 fn load_offer(edit tx: Tx, cataloger: Cataloger, volume: Volume) -> Offer {
   // The rule is asked about this very volume, and all of the works and holds that were found.
   claim if succeeds {
-    result.barcode == volume.barcode
-      and result.is_withdrawn == (volume.withdrawn_at is not none)
-      and result.is_on_loan == (volume.due_at is not none)
+    result.volume == volume
       and volumes.works_with_copies(volume: volume) returned result.works
       and Tx.all<Request> returned result.requests
   }
@@ -103,13 +101,7 @@ fn load_offer(edit tx: Tx, cataloger: Cataloger, volume: Volume) -> Offer {
   requests = tx.all<Request>("""
     select * from {access.every_hold(cataloger)} where title_id = any({works.map(work => work.id)})
     """)
-  Offer {
-    barcode: volume.barcode,
-    is_withdrawn: volume.withdrawn_at is not none,
-    is_on_loan: volume.due_at is not none,
-    works,
-    requests,
-  }
+  Offer { volume, works, requests }
 }
 
 // The volume's row is written first, so that two loans of it take turns. Otherwise Postgres could
@@ -155,7 +147,7 @@ fn error_for(reason: Refusal) -> error.Error {
 
 fn take_back(cataloger: Cataloger, edit tx: Tx, barcode: WithSlashes) -> VolumeView {
   volume = volumes.find(edit tx, barcode.text)
-  if volume.due_at is none {
+  if volume.whereabouts() is not :on_loan {
     fail error.conflict("That volume isn't out.", code: "not_on_loan")
   }
 

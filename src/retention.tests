@@ -1,3 +1,5 @@
+import ./helpers { volume_row }
+
 const owner = LibraryId(1)
 
 // The volume v1, with the copies of each of its works. Their ids count from 0.
@@ -10,7 +12,7 @@ fn candidate(
     Work { id: TitleId(at), copies: copies[at].map(code => Barcode(code)) }
   })
 
-  Candidate { barcode: Barcode("v1"), owner_id: owner, is_withdrawn, is_on_loan, works }
+  Candidate { volume: volume_row("v1", owner.value, is_withdrawn, is_on_loan), works }
 }
 
 expect candidate([["v1", "v2"]]).refusal(owner) is none

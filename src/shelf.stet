@@ -15,7 +15,27 @@ pub data Volume is Row {
   due_at: Moment?,  // Only while it's out.
 }
 
-// For a statement that has the table `volume`.
+// Decide by a `match` on this, so that the compiler finds each place that a new case affects.
+pub type Whereabouts = on_shelf | on_loan | withdrawn
+
+pub fn Volume.whereabouts(self) -> Whereabouts {
+  claim match result {
+    :on_shelf => @is_shelved()
+    :on_loan => @is_on_loan() and not @is_withdrawn()
+    :withdrawn => @is_withdrawn()
+  }
+
+  if @withdrawn_at is not none { return :withdrawn }
+  if @due_at is not none { return :on_loan }
+  :on_shelf
+}
+
+// The claims' own words for the same, which are kept apart from the code that they check.
+pub spec fn Volume.is_withdrawn(self) -> Bool { @withdrawn_at is not none }
+pub spec fn Volume.is_on_loan(self) -> Bool { @due_at is not none }
+pub spec fn Volume.is_shelved(self) -> Bool { not @is_withdrawn() and not @is_on_loan() }
+
+// The case :on_shelf, for a statement that has the table `volume`.
 pub const is_on_shelf: Sql = "volume.withdrawn_at is null and volume.due_at is null"
 
 // The links of the copies that are on the shelf.

@@ -30,15 +30,20 @@ pub fn find(edit tx: Tx, barcode: Str) -> Volume { error.found(look_up(edit tx, 
 // Like `find`, for a volume that's about to be changed.
 fn find_kept(edit tx: Tx, barcode: Str) -> Volume {
   volume = find(edit tx, barcode)
-  if volume.withdrawn_at is not none { fail already_withdrawn() }
-  volume
+  match volume.whereabouts() {
+    :on_shelf | :on_loan => volume
+    :withdrawn => fail already_withdrawn()
+  }
 }
 
 // Like `find_kept`, for a change that has to wait until the volume is back.
 pub fn find_shelved(edit tx: Tx, barcode: Str) -> Volume {
-  volume = find_kept(edit tx, barcode)
-  if volume.due_at is not none { fail on_loan() }
-  volume
+  volume = find(edit tx, barcode)
+  match volume.whereabouts() {
+    :on_shelf => volume
+    :on_loan => fail on_loan()
+    :withdrawn => fail already_withdrawn()
+  }
 }
 
 pub fn already_withdrawn() -> error.Error {

@@ -5,19 +5,12 @@
 import sql { Row }
 import ./access { Barcode, LibraryId, TitleId }
 import ./retention { Refusal }
+import ./shelf { Volume }
 
 // A volume with no works would seem to be the last copy of nothing, and so free to go.
 pub type TitleIds = List<TitleId> where not it.is_empty()
 
-pub data Listed is Row {
-  barcode: Barcode,
-  owner_id: LibraryId,
-  is_withdrawn: Bool,
-  is_on_loan: Bool,
-  title_ids: TitleIds,
-}
-
-fn Listed.is_shelved(self) -> Bool { not @is_withdrawn and not @is_on_loan }
+pub data Listed is Row { volume: Volume, title_ids: TitleIds }
 
 pub data Batch {
   volumes: List<Listed>,  // Each once, in the order sent.
@@ -30,7 +23,7 @@ pub data Ruling { barcode: Barcode, reason: Refusal?, last_copy_of: List<TitleId
 // Returns a ruling for each volume, in their order.
 pub fn Batch.decide(self, library_id: LibraryId) -> List<Ruling> {
   claim result.size == @volumes.size
-  claim every at in 0..result.size { is_explained(result[at], @volumes[at], library_id) }
+  claim every at in 0..result.size { is_explained(result[at], @volumes[at].volume, library_id) }
 
   // A volume is the last copy of exactly those of its works that have no spare when its turn comes.
   claim every at in 0..result.size {
@@ -50,7 +43,7 @@ pub fn Batch.decide(self, library_id: LibraryId) -> List<Ruling> {
   last_turns = @last_turns()
   var safe = copy @spared  // The works with a copy that's known to stay on the shelf.
   var rulings = List<Ruling>()
-  for turn, volume in @volumes {
+  for turn, listed in @volumes {
     invariant rulings.size == turn
     invariant every id: TitleId { safe.has(id) == @is_kept(rulings, turn, id) }
 
@@ -63,13 +56,13 @@ pub fn Batch.decide(self, library_id: LibraryId) -> List<Ruling> {
       }
     }
 
-    last_copy_of = volume.title_ids.filter(id => {
+    Listed { volume, title_ids } = listed
+    last_copy_of = title_ids.filter(id => {
       not safe.has(id) and not (last_turns.get(id) is some(last) and last > turn)
     })
 
-    is_owner = volume.owner_id == library_id
-    reason = retention.first_refusal(is_owner, volume.is_withdrawn, volume.is_on_loan, last_copy_of)
-    if reason is not none and volume.is_shelved() { safe.extend(volume.title_ids) }
+    reason = retention.first_refusal(volume, library_id, last_copy_of)
+    if reason is not none and volume.whereabouts() is :on_shelf { safe.extend(title_ids) }
     rulings.push(Ruling { barcode: volume.barcode, reason, last_copy_of })
   }
 
@@ -77,23 +70,20 @@ pub fn Batch.decide(self, library_id: LibraryId) -> List<Ruling> {
 }
 
 // True if the ruling is for this volume, and gives the first reason that applies to it.
-spec fn is_explained(ruling: Ruling, volume: Listed, library_id: LibraryId) -> Bool {
+spec fn is_explained(ruling: Ruling, volume: Volume, library_id: LibraryId) -> Bool {
   is_own = volume.owner_id == library_id
-  is_free = is_own and not volume.is_withdrawn and not volume.is_on_loan
+  is_free = is_own and volume.is_shelved()
   ruling.barcode == volume.barcode and match ruling.reason {
     some(:not_owner) => not is_own
-    some(:already_withdrawn) => is_own and volume.is_withdrawn
-    some(:on_loan) => is_own and not volume.is_withdrawn and volume.is_on_loan
+    some(:already_withdrawn) => is_own and volume.is_withdrawn()
+    some(:on_loan) => is_own and not volume.is_withdrawn() and volume.is_on_loan()
     some(:last_copy) => is_free and not ruling.last_copy_of.is_empty()
     none => is_free and ruling.last_copy_of.is_empty()
   }
 }
 
 spec fn Batch.shelves(self, at: Int, id: TitleId) -> Bool {
-  @volumes.get(at) is some(volume)
-    and not volume.is_withdrawn
-    and not volume.is_on_loan
-    and volume.title_ids.has(id)
+  @volumes.get(at) is some(listed) and listed.volume.is_shelved() and listed.title_ids.has(id)
 }
 
 // True if the work has a copy on the shelf that isn't in the list, or was refused before this turn.
@@ -120,9 +110,9 @@ fn Batch.last_turns(self) -> Map<TitleId, Int> {
   }
 
   var turns = Map<TitleId, Int>()
-  for turn, volume in @volumes {
-    if not volume.is_shelved() { continue }
-    for id in volume.title_ids { turns[id] = turn }
+  for turn, listed in @volumes {
+    if listed.volume.whereabouts() is not :on_shelf { continue }
+    for id in listed.title_ids { turns[id] = turn }
   }
 
   turns

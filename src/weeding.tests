@@ -1,14 +1,16 @@
+import ./helpers { volume_row }
+
 const north = LibraryId(1)
 const south = LibraryId(2)
 
-fn copy_of(works: [Int]) -> Listed {
-  Listed {
-    barcode: Barcode("v"),
-    owner_id: north,
-    is_withdrawn: false,
-    is_on_loan: false,
-    title_ids: works.map(id => TitleId(id)),
-  }
+fn copy_of(
+  works: [Int],
+  owner: LibraryId = north,
+  is_withdrawn: Bool = false,
+  is_on_loan: Bool = false,
+) -> Listed {
+  volume = volume_row("v", owner.value, is_withdrawn, is_on_loan)
+  Listed { volume, title_ids: works.map(id => TitleId(id)) }
 }
 
 // What North is told of each volume, as in "goes" or "last_copy [1]".
@@ -35,15 +37,15 @@ test "a volume that stays on the shelf is a spare, wherever it is in the list" {
   expect fates([bound, plain]) == ["last_copy [2]", "goes"]
   expect fates([plain, bound]) == ["goes", "last_copy [1, 2]"]
 
-  foreign = Listed { ..plain, owner_id: south }
+  foreign = copy_of([1], south)
   expect fates([foreign, plain]) == ["not_owner", "goes"]
   expect fates([plain, foreign]) == ["goes", "not_owner"]
 }
 
 test "a volume that's out or withdrawn is no spare, wherever it is in the list" {
   plain = copy_of([1])
-  (out, gone) = (Listed { ..plain, is_on_loan: true }, Listed { ..plain, is_withdrawn: true })
+  (out, gone) = (copy_of([1], is_on_loan: true), copy_of([1], is_withdrawn: true))
   expect fates([out, plain, gone]) == ["on_loan", "last_copy [1]", "already_withdrawn"]
   expect fates([gone, plain, out]) == ["already_withdrawn", "last_copy [1]", "on_loan"]
-  expect fates([plain, Listed { ..out, owner_id: south }]) == ["last_copy [1]", "not_owner"]
+  expect fates([plain, copy_of([1], south, is_on_loan: true)]) == ["last_copy [1]", "not_owner"]
 }

@@ -69,8 +69,7 @@ fn load_batch(edit tx: Tx, sent: [Text]) -> Batch {
   database.plan_for_lookups(edit tx)
   codes = sent.filter_map(text => PathCode.of(text))
   volumes = tx.all<Listed>("""
-    select volume.barcode, volume.owner_id,
-      volume.withdrawn_at is not null as is_withdrawn, volume.due_at is not null as is_on_loan,
+    select volume.*,
       array(
         select link.title_id from {access.links()} link
         where link.barcode = volume.barcode order by link.position) as title_ids

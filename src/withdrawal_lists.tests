@@ -247,8 +247,8 @@ test "a listed volume whose works can't be found is an error, and isn't free to 
   with_server(() => {
     with db.Pool = db.new_pool(), db.Db = test_db.of_scene() {
       expect db.all<Listed>("""
-        select 'v1' as barcode, 1 as owner_id, false as is_withdrawn, false as is_on_loan,
-          array[]::bigint[] as title_ids
+        select 'v1' as barcode, 1 as owner_id, 'T1' as tray, null::timestamptz as withdrawn_at,
+          null::timestamptz as due_at, array[]::bigint[] as title_ids
         """) fails error.Error { status: 500, .. }
     }
   })

@@ -84,20 +84,12 @@ fn withdraw(librarian: Librarian, edit tx: Tx, barcode: WithSlashes) -> VolumeVi
 fn load_candidate(edit tx: Tx, volume: Volume) -> Candidate {
   // The rule is asked about this very volume, and all of the works that were found in it.
   claim if succeeds {
-    result.barcode == volume.barcode
-      and result.owner_id == volume.owner_id
-      and result.is_withdrawn == (volume.withdrawn_at is not none)
-      and result.is_on_loan == (volume.due_at is not none)
-      and last Tx.all<Work> returned rows
-      and result.works == rows
+    result.volume == volume and last Tx.all<Work> returned rows and result.works == rows
   }
 
   works = volumes.works_with_copies(edit tx, volume)
   Candidate {
-    barcode: volume.barcode,
-    owner_id: volume.owner_id,
-    is_withdrawn: volume.withdrawn_at is not none,
-    is_on_loan: volume.due_at is not none,
+    volume,
     works: Works.of(works) else fail error.other("no works were found in a volume"),
   }
 }

@@ -3,8 +3,8 @@ import server/scenarios
 import server/test_db
 import ./helpers {
   admin, copies_of, new_holds, new_library, new_title, new_volume, refusal, send_contents,
-  send_loan, send_merge, send_relink, send_return, send_withdrawal, volume_body, with_server,
-  works_in,
+  send_loan, send_merge, send_relink, send_return, send_withdrawal, volume_body, volume_row,
+  with_server, works_in,
 }
 
 with scenarios
@@ -72,14 +72,7 @@ test "any one work without a spare keeps a bound volume, wherever it's bound" {
 // The database has no such volume, so only a slip in the query could lead here.
 test "a volume whose works can't be found is an error, and isn't free to go" {
   with_server(() => {
-    volume = Volume {
-      barcode: access.Barcode("v1"),
-      owner_id: access.LibraryId(1),
-      tray: "T1",
-      withdrawn_at: none,
-      due_at: none,
-    }
-
+    volume = volume_row("v1")
     with db.Pool = db.new_pool(), db.Db = test_db.of_scene() {
       expect db.snapshot(tx => load_candidate(edit tx, volume)) fails error.Error {
         status: 500,
