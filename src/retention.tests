@@ -7,7 +7,7 @@ fn candidate(
   copies: [List<Text>],
   is_withdrawn: Bool = false,
   is_on_loan: Bool = false,
-) -> Candidate {
+) -> Candidate<Work> {
   works = List.filled_by(copies.size, at => {
     Work { id: TitleId(at), copies: copies[at].map(code => Barcode(code)) }
   })
@@ -15,17 +15,17 @@ fn candidate(
   Candidate { volume: volume_row("v1", owner.value, is_withdrawn, is_on_loan), works }
 }
 
-expect candidate([["v1", "v2"]]).refusal(owner) is none
-expect candidate([["v1", "v2"]]).refusal(LibraryId(2)) == :not_owner
-expect candidate([["v2"]], is_withdrawn: true).refusal(owner) == :already_withdrawn
-expect candidate([[]], is_on_loan: true).refusal(owner) == :on_loan
-expect candidate([["v1"]]).refusal(owner) == :last_copy
+expect refusal(candidate([["v1", "v2"]]), owner) is none
+expect refusal(candidate([["v1", "v2"]]), LibraryId(2)) == :not_owner
+expect refusal(candidate([["v2"]], is_withdrawn: true), owner) == :already_withdrawn
+expect refusal(candidate([[]], is_on_loan: true), owner) == :on_loan
+expect refusal(candidate([["v1"]]), owner) == :last_copy
 
 // A volume is no spare for itself, however often it's listed.
-expect candidate([["v1", "v1"]]).refusal(owner) == :last_copy
+expect refusal(candidate([["v1", "v1"]]), owner) == :last_copy
 
 test "one work without a spare keeps a whole bound volume" {
   bound = candidate([["v1", "v2"], ["v1"], ["v2", "v3"]])
-  expect bound.refusal(owner) == :last_copy
-  expect bound.last_copy_of() == [TitleId(1)]
+  expect refusal(bound, owner) == :last_copy
+  expect last_copy_of(bound) == [TitleId(1)]
 }

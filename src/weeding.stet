@@ -2,19 +2,13 @@
 //
 // Two copies of a work are each other's spare, so the volumes can't be judged one by one on the
 // shelves as they stand. They take turns, and one that has gone is no spare for those after it.
-import sql { Row }
 import ./access { Barcode, LibraryId, TitleId }
-import ./retention { Refusal }
+import ./retention { Candidate, Refusal }
 import ./shelf { Volume }
 
-// A volume with no works would seem to be the last copy of nothing, and so free to go.
-pub type TitleIds = List<TitleId> where not it.is_empty()
-
-pub data Listed is Row { volume: Volume, title_ids: TitleIds }
-
 pub data Batch {
-  volumes: List<Listed>,  // Each once, in the order sent.
-  spared: Set<TitleId>,   // Their works that have a copy on the shelf which isn't in the list.
+  candidates: List<Candidate<TitleId>>,  // Each once, in the order sent.
+  spared: Set<TitleId>,  // Their works that have a copy on the shelf which isn't in the list.
 }
 
 // A volume goes if there's no reason against it.
@@ -22,47 +16,47 @@ pub data Ruling { barcode: Barcode, reason: Refusal?, last_copy_of: List<TitleId
 
 // Returns a ruling for each volume, in their order.
 pub fn Batch.decide(self, library_id: LibraryId) -> List<Ruling> {
-  claim result.size == @volumes.size
-  claim every at in 0..result.size { is_explained(result[at], @volumes[at].volume, library_id) }
+  claim result.size == @candidates.size
+  claim every at in 0..result.size { is_explained(result[at], @candidates[at].volume, library_id) }
 
   // A volume is the last copy of exactly those of its works that have no spare when its turn comes.
   claim every at in 0..result.size {
     every id: TitleId {
       result[at].last_copy_of.has(id)
-        == (@volumes[at].title_ids.has(id) and not @has_spare(result, at, id))
+        == (@candidates[at].works.has(id) and not @has_spare(result, at, id))
     }
   }
 
   // Once the whole list has gone, each work of each volume that went can still be read.
   claim every at in 0..result.size {
     if result[at].reason is none {
-      every id in @volumes[at].title_ids { @is_kept(result, result.size, id) }
+      every id in @candidates[at].works { @is_kept(result, result.size, id) }
     }
   }
 
   last_turns = @last_turns()
   var safe = copy @spared  // The works with a copy that's known to stay on the shelf.
   var rulings = List<Ruling>()
-  for turn, listed in @volumes {
+  for turn, candidate in @candidates {
     invariant rulings.size == turn
     invariant every id: TitleId { safe.has(id) == @is_kept(rulings, turn, id) }
 
     // Each work of a volume that has gone is safe, or has a copy whose turn is still to come.
     invariant every at in 0..turn {
       if rulings[at].reason is none {
-        every id in @volumes[at].title_ids {
+        every id in @candidates[at].works {
           safe.has(id) or (last_turns.get(id) is some(last) and last >= turn)
         }
       }
     }
 
-    Listed { volume, title_ids } = listed
-    last_copy_of = title_ids.filter(id => {
+    Candidate { volume, works } = candidate
+    last_copy_of = works.filter(id => {
       not safe.has(id) and not (last_turns.get(id) is some(last) and last > turn)
     })
 
     reason = retention.first_refusal(volume, library_id, last_copy_of)
-    if reason is not none and volume.whereabouts() is :on_shelf { safe.extend(title_ids) }
+    if reason is not none and volume.whereabouts() is :on_shelf { safe.extend(works) }
     rulings.push(Ruling { barcode: volume.barcode, reason, last_copy_of })
   }
 
@@ -83,7 +77,9 @@ spec fn is_explained(ruling: Ruling, volume: Volume, library_id: LibraryId) -> B
 }
 
 spec fn Batch.shelves(self, at: Int, id: TitleId) -> Bool {
-  @volumes.get(at) is some(listed) and listed.volume.is_shelved() and listed.title_ids.has(id)
+  @candidates.get(at) is some(candidate)
+    and candidate.volume.is_shelved()
+    and candidate.works.has(id)
 }
 
 // True if the work has a copy on the shelf that isn't in the list, or was refused before this turn.
@@ -94,7 +90,7 @@ spec fn Batch.is_kept(self, rulings: [Ruling], turn: Int, id: TitleId) -> Bool {
 }
 
 spec fn Batch.has_spare(self, rulings: [Ruling], turn: Int, id: TitleId) -> Bool {
-  @is_kept(rulings, turn, id) or any later in turn + 1..@volumes.size { @shelves(later, id) }
+  @is_kept(rulings, turn, id) or any later in turn + 1..@candidates.size { @shelves(later, id) }
 }
 
 // For each work, the position of the last volume in the list that has it on the shelf.
@@ -103,16 +99,16 @@ fn Batch.last_turns(self) -> Map<TitleId, Int> {
     if result.get(id) is some(last) { @shelves(last, id) }
   }
 
-  claim every at in 0..@volumes.size {
+  claim every at in 0..@candidates.size {
     every id: TitleId {
       if @shelves(at, id) { result.get(id) is some(last) and last >= at }
     }
   }
 
   var turns = Map<TitleId, Int>()
-  for turn, listed in @volumes {
-    if listed.volume.whereabouts() is not :on_shelf { continue }
-    for id in listed.title_ids { turns[id] = turn }
+  for turn, candidate in @candidates {
+    if candidate.volume.whereabouts() is not :on_shelf { continue }
+    for id in candidate.works { turns[id] = turn }
   }
 
   turns

@@ -8,14 +8,14 @@ fn copy_of(
   owner: LibraryId = north,
   is_withdrawn: Bool = false,
   is_on_loan: Bool = false,
-) -> Listed {
+) -> Candidate<TitleId> {
   volume = volume_row("v", owner.value, is_withdrawn, is_on_loan)
-  Listed { volume, title_ids: works.map(id => TitleId(id)) }
+  Candidate { volume, works: works.map(id => TitleId(id)) }
 }
 
 // What North is told of each volume, as in "goes" or "last_copy [1]".
-fn fates(volumes: [Listed], spared: [Int] = []) -> List<Text> {
-  batch = Batch { volumes, spared: Set.of(spared.map(id => TitleId(id))) }
+fn fates(candidates: [Candidate<TitleId>], spared: [Int] = []) -> List<Text> {
+  batch = Batch { candidates, spared: Set.of(spared.map(id => TitleId(id))) }
   batch.decide(north).map(ruling => match ruling.reason {
     none => "goes"
     some(:last_copy) => "last_copy {ruling.last_copy_of.map(id => id.value)}"

@@ -7,8 +7,9 @@ import server/row_ids
 import ./access { Barcode, Librarian, Login, TitleId }
 import ./database
 import ./fields { PathCode }
+import ./retention { Candidate }
 import ./shelf
-import ./weeding { Batch, Listed, Ruling }
+import ./weeding { Batch, Ruling }
 import ./writes
 
 pub fn add_routes(edit router: http.Router<Login>) {
@@ -68,11 +69,11 @@ spec fn is_permitted(barcodes: [Barcode], rulings: [Ruling]) -> Bool {
 fn load_batch(edit tx: Tx, sent: [Text]) -> Batch {
   database.plan_for_lookups(edit tx)
   codes = sent.filter_map(text => PathCode.of(text))
-  volumes = tx.all<Listed>("""
+  candidates = tx.all<Candidate<TitleId>>("""
     select volume.*,
       array(
         select link.title_id from {access.links()} link
-        where link.barcode = volume.barcode order by link.position) as title_ids
+        where link.barcode = volume.barcode order by link.position) as works
     from unnest({codes}::text[]) with ordinality sent (barcode, turn)
       join {access.volumes()} on volume.barcode = sent.barcode
     order by sent.turn
@@ -80,8 +81,8 @@ fn load_batch(edit tx: Tx, sent: [Text]) -> Batch {
 
   // Postgres can take minutes over a `distinct` if it has guessed far too few rows.
   var works = Set<TitleId>()
-  for volume in volumes { works.extend(volume.title_ids) }
-  Batch { volumes, spared: Set.of(with_spares(edit tx, works.keys(), codes)) }
+  for candidate in candidates { works.extend(candidate.works) }
+  Batch { candidates, spared: Set.of(with_spares(edit tx, works.keys(), codes)) }
 }
 
 // Returns the works that have a copy on the shelf which isn't listed.

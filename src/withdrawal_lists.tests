@@ -242,14 +242,19 @@ test "whatever fails, a list goes whole or not at all, and its retry gets the sa
   })
 }
 
+fn read_candidate(works: [Int]) -> List<Candidate<TitleId>> {
+  db.all<Candidate<TitleId>>("""
+    select 'v1' as barcode, 1 as owner_id, 'T1' as tray, null::timestamptz as withdrawn_at,
+      null::timestamptz as due_at, {works}::bigint[] as works
+    """)
+}
+
 // The database has no such volume, so only a slip in the query could lead here.
 test "a listed volume whose works can't be found is an error, and isn't free to go" {
   with_server(() => {
     with db.Pool = db.new_pool(), db.Db = test_db.of_scene() {
-      expect db.all<Listed>("""
-        select 'v1' as barcode, 1 as owner_id, 'T1' as tray, null::timestamptz as withdrawn_at,
-          null::timestamptz as due_at, array[]::bigint[] as title_ids
-        """) fails error.Error { status: 500, .. }
+      expect read_candidate([1]).size == 1
+      expect read_candidate([]) fails error.Error { status: 500, .. }
     }
   })
 }

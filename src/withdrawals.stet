@@ -23,7 +23,9 @@ data Verdict is Json { is_allowed: Bool, reason: Refusal?, last_copy_of: List<Ti
 spec fn is_answer(answer: Refusal?, barcode: Str, asker: LibraryId?) -> Bool {
   any volumes.find(_, named) returned volume {
     any load_candidate(_, checked) returned found {
-      named == barcode and checked == volume and found.refusal(asker else volume.owner_id) == answer
+      named == barcode
+        and checked == volume
+        and retention.refusal(found, asker else volume.owner_id) == answer
     }
   }
 }
@@ -35,7 +37,7 @@ fn check_withdrawal(member: Member, edit tx: Tx, barcode: WithSlashes) -> Verdic
 
   // It lists the works that have no other copy on the shelf.
   claim if succeeds {
-    last load_candidate returned found and result.last_copy_of == found.last_copy_of()
+    last load_candidate returned found and result.last_copy_of == retention.last_copy_of(found)
   }
 
   // A library is never told that it may take a volume which is listed as a last copy.
@@ -43,15 +45,15 @@ fn check_withdrawal(member: Member, edit tx: Tx, barcode: WithSlashes) -> Verdic
 
   volume = volumes.find(edit tx, barcode.text)
   candidate = load_candidate(edit tx, volume)
-  reason = candidate.refusal(member.library_id else volume.owner_id)
-  Verdict { is_allowed: reason is none, reason, last_copy_of: candidate.last_copy_of() }
+  reason = retention.refusal(candidate, member.library_id else volume.owner_id)
+  Verdict { is_allowed: reason is none, reason, last_copy_of: retention.last_copy_of(candidate) }
 }
 
 fn withdraw(librarian: Librarian, edit tx: Tx, barcode: WithSlashes) -> VolumeView {
   // A volume only leaves once the rule has allowed that for this volume and the caller's library.
   claim before mark_withdrawn(_, _, leaving) {
     any load_candidate(_, checked) returned found {
-      checked == leaving and found.refusal(librarian.library_id) is none
+      checked == leaving and retention.refusal(found, librarian.library_id) is none
     }
   }
 
@@ -63,7 +65,7 @@ fn withdraw(librarian: Librarian, edit tx: Tx, barcode: WithSlashes) -> VolumeVi
 
   // What the check would allow goes ahead, and what it would refuse fails with the same reason.
   claim after load_candidate(_, checked) returned found {
-    if found.refusal(librarian.library_id) is some(reason) {
+    if retention.refusal(found, librarian.library_id) is some(reason) {
       fails error.Error { code, .. } and code == reason.name
     } else {
       mark_withdrawn(volume: checked) called
@@ -75,13 +77,13 @@ fn withdraw(librarian: Librarian, edit tx: Tx, barcode: WithSlashes) -> VolumeVi
 
   volume = volumes.find(edit tx, barcode.text)
   candidate = load_candidate(edit tx, volume)
-  if candidate.refusal(librarian.library_id) is some(reason) { fail error_for(reason) }
+  if retention.refusal(candidate, librarian.library_id) is some(reason) { fail error_for(reason) }
 
   withdrawn = mark_withdrawn(edit tx, librarian, volume)
   volumes.view(edit tx, withdrawn)
 }
 
-fn load_candidate(edit tx: Tx, volume: Volume) -> Candidate {
+fn load_candidate(edit tx: Tx, volume: Volume) -> Candidate<Work> {
   // The rule is asked about this very volume, and all of the works that were found in it.
   claim if succeeds {
     result.volume == volume and last Tx.all<Work> returned rows and result.works == rows
