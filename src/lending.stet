@@ -2,8 +2,8 @@
 import sql { Row }
 import ./access { HoldId, TitleId }
 import ./lines { Hold, is_same_reader }
-import ./retention { Work }
 import ./shelf { Volume }
+import ./withdrawal_rule { Work }
 
 // A hold, with the title that it's for.
 pub data Request is Row { title_id: TitleId, hold: Hold }

@@ -43,11 +43,11 @@ claim never uses loans.add_loan except [loans.lend]
 // Nor does a librarian have another way to write to a volume.
 claim never uses access.own_volumes except [
   withdrawals.mark_withdrawn,
-  withdrawal_lists.mark_withdrawn,
+  withdrawal_lists.mark_list_withdrawn,
 ]
 
 claim never uses withdrawals.mark_withdrawn except [withdrawals.withdraw]
-claim never uses withdrawal_lists.mark_withdrawn except [withdrawal_lists.withdraw_list]
+claim never uses withdrawal_lists.mark_list_withdrawn except [withdrawal_lists.withdraw_list]
 
 // No route reads a line, with its readers' codes, but the title's view, the merge, a loan and the
 // pulls. A new hold only counts its line.

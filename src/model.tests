@@ -159,7 +159,7 @@ pub type Outcome =
   | merged(id: Int, dropped_holds: Int)
   | relinked(left_without_copies: List<Int>)
   | lent(library_id: Int, reader: Text, title_id: Int, served_holds: Int)
-  | weeded(Report)
+  | reported(Report)
   | not_found
   | refused(status: Int, code: Text)
 
@@ -253,7 +253,7 @@ fn Model.withdraw_list(edit self, books: [Book], library: Library) -> Outcome {
     }
   }
 
-  :weeded(report)
+  :reported(report)
 }
 
 fn Model.lend(edit self, record: Record, book: Book) -> Outcome {

@@ -59,7 +59,7 @@ fn outcome_of(step: Step, reply: Reply) -> Outcome {
       reply.int_at("title_id"),
       reply.int_at("served_hold_ids.size"),
     )
-    (:withdraw_list(_, _) | :try_list(_, _), 200) => :weeded(json.decode<Report>(reply.body))
+    (:withdraw_list(_, _) | :try_list(_, _), 200) => :reported(json.decode<Report>(reply.body))
     (_, 404) => :not_found
     (_, 403 | 409 | 422) => :refused(reply.status(), reply.text_at("code"))
     (_, status) => :done(status)
@@ -156,13 +156,13 @@ fn expect_volume_to_match(model: Model, volume: Volume) {
   expect column(view, "titles", "id") == model.works_in(volume).map(work => "{id_of(work)}")
 }
 
-data Verdict is json.Json { is_allowed: Bool, reason: Text?, last_copy_of: List<Int> }
+data WithdrawalCheck is json.Json { is_allowed: Bool, reason: Text?, last_copy_of: List<Int> }
 
 // `asker` is none for the depot's staff.
 pub fn expect_check_to_match(model: Model, branches: [Branch], volume: Volume, asker: Library?) {
   client = if asker is some(library) { branches[Int(library)].desk } else { admin() }
   reason = model.why_it_stays(volume, asker else volume.owner)
   last_copy_of = model.last_copy_of(volume).map(id_of)
-  expect json.decode<Verdict>(client.get("/volumes/{volume.book}/withdrawal").body)
-    == Verdict { is_allowed: reason is none, reason, last_copy_of }
+  expect json.decode<WithdrawalCheck>(client.get("/volumes/{volume.book}/withdrawal").body)
+    == WithdrawalCheck { is_allowed: reason is none, reason, last_copy_of }
 }

@@ -8,9 +8,9 @@ import server/verbs { Verbs }
 import ./access { Barcode, Cataloger, LibraryId, Login, TitleId }
 import ./fields { Code, PathCode }
 import ./libraries
-import ./retention
 import ./shelf { Volume }
 import ./titles
+import ./withdrawal_rule
 import ./writes
 
 pub fn add_routes(edit router: http.Router<Login>) {
@@ -123,8 +123,8 @@ pub fn title_ids(edit tx: Tx, volume: Volume) -> List<TitleId> {
 }
 
 // Returns the works in a volume, each with up to two of its copies on the shelf.
-pub fn works_with_copies(edit tx: Tx, volume: Volume) -> List<retention.Work> {
-  tx.all<retention.Work>("""
+pub fn works_with_copies(edit tx: Tx, volume: Volume) -> List<withdrawal_rule.Work> {
+  tx.all<withdrawal_rule.Work>("""
     select link.title_id as id,
       array(
         select shelved.barcode from {shelf.shelved_links()} shelved

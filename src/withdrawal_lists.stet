@@ -1,4 +1,5 @@
-// A library sends a whole list of volumes to withdraw, or tries one out first.
+// A library sends a whole list of volumes to withdraw, or tries one out first. Which of them may go
+// is decided in withdrawal_list_rule.stet.
 import error
 import json { Json }
 import server/db { Tx }
@@ -7,9 +8,9 @@ import server/row_ids
 import ./access { Barcode, Librarian, Login, TitleId }
 import ./database
 import ./fields { PathCode }
-import ./retention { Candidate }
 import ./shelf
-import ./weeding { Batch, Ruling }
+import ./withdrawal_list_rule { WithdrawalList, Ruling }
+import ./withdrawal_rule { Candidate }
 import ./writes
 
 pub fn add_routes(edit router: http.Router<Login>) {
@@ -22,35 +23,35 @@ pub fn add_routes(edit router: http.Router<Login>) {
 
 type Barcodes = List<Text> where 1 <= it.size <= 500, "must have 1 to 500 barcodes"
 
-data Request is Json { barcodes: Barcodes, is_trial: Bool = false }
+data SentList is Json { barcodes: Barcodes, is_trial: Bool = false }
 data Refused is Json { barcode: Text, reason: Text, last_copy_of: List<TitleId>? = none }
 data Report is Json { withdrawn: List<Barcode>, refused: List<Refused> }
 
 // A refusal only has text from the request, and words of ours.
 Report is row_ids.Searchable { skip refused }
 
-fn withdraw_list(librarian: Librarian, edit tx: Tx, request: Request) -> Report {
+fn withdraw_list(librarian: Librarian, edit tx: Tx, request: SentList) -> Report {
   // The reply names what the rule lets the caller's library take, whether or not this is a trial.
   claim if succeeds {
-    last load_batch returned batch
-      and is_permitted(result.withdrawn, batch.decide(librarian.library_id))
+    last load_list returned list
+      and is_permitted(result.withdrawn, list.decide(librarian.library_id))
   }
 
   // A trial withdraws nothing, and a real list withdraws exactly what its reply names.
-  claim if request.is_trial { mark_withdrawn never called }
-  claim mark_withdrawn.calls.size <= 1
+  claim if request.is_trial { mark_list_withdrawn never called }
+  claim mark_list_withdrawn.calls.size <= 1
   claim if succeeds and not request.is_trial {
-    mark_withdrawn(barcodes: result.withdrawn) returned _
+    mark_list_withdrawn(barcodes: result.withdrawn) returned _
   }
 
   sent = Set.of(request.barcodes).keys()
-  rulings = load_batch(edit tx, sent).decide(librarian.library_id)
+  rulings = load_list(edit tx, sent).decide(librarian.library_id)
   report = report_on(sent, rulings)
   if request.is_trial {
     // Or its idempotency key would be saved, and a repeat would get this reply once it's stale.
     tx.rollback()
   } else {
-    mark_withdrawn(edit tx, librarian, report.withdrawn)
+    mark_list_withdrawn(edit tx, librarian, report.withdrawn)
   }
 
   report
@@ -66,7 +67,7 @@ spec fn is_permitted(barcodes: [Barcode], rulings: [Ruling]) -> Bool {
 
 // A list conflicts with most writes to volumes, so this keeps the transaction short, with two
 // statements.
-fn load_batch(edit tx: Tx, sent: [Text]) -> Batch {
+fn load_list(edit tx: Tx, sent: [Text]) -> WithdrawalList {
   database.plan_for_lookups(edit tx)
   codes = sent.filter_map(text => PathCode.of(text))
   candidates = tx.all<Candidate<TitleId>>("""
@@ -82,7 +83,7 @@ fn load_batch(edit tx: Tx, sent: [Text]) -> Batch {
   // Postgres can take minutes over a `distinct` if it has guessed far too few rows.
   var works = Set<TitleId>()
   for candidate in candidates { works.extend(candidate.works) }
-  Batch { candidates, spared: Set.of(with_spares(edit tx, works.keys(), codes)) }
+  WithdrawalList { candidates, spared: Set.of(with_spares(edit tx, works.keys(), codes)) }
 }
 
 // Returns the works that have a copy on the shelf which isn't listed.
@@ -127,7 +128,7 @@ fn refusal_of(barcode: Str, rulings: [Ruling]) -> Refused? {
   Refused { barcode, reason: reason.name, last_copy_of }
 }
 
-fn mark_withdrawn(edit tx: Tx, librarian: Librarian, barcodes: [Barcode]) {
+fn mark_list_withdrawn(edit tx: Tx, librarian: Librarian, barcodes: [Barcode]) {
   count = tx.execute_and_count("""
     update {access.own_volumes(librarian)} set withdrawn_at = now() where barcode = any({barcodes})
     """)

@@ -1,4 +1,5 @@
-// A library asks whether it may take a volume out of the depot, and takes it.
+// A library asks whether it may take a volume out of the depot, and takes it. The answer is
+// decided in withdrawal_rule.stet.
 import error
 import json { Json }
 import server/db { Tx }
@@ -6,9 +7,9 @@ import server/http { WithSlashes }
 import server/row
 import server/verbs { Verbs }
 import ./access { Librarian, LibraryId, Login, Member, TitleId }
-import ./retention { Candidate, Refusal, Work, Works }
 import ./shelf { Volume }
 import ./volumes { VolumeView }
+import ./withdrawal_rule { Candidate, Refusal, Work, Works }
 import ./writes
 
 pub fn add_routes(edit router: http.Router<Login>) {
@@ -16,7 +17,7 @@ pub fn add_routes(edit router: http.Router<Login>) {
   writes.add(edit router, "POST /volumes/:barcode*/withdrawal", withdraw)
 }
 
-data Verdict is Json { is_allowed: Bool, reason: Refusal?, last_copy_of: List<TitleId> }
+data WithdrawalCheck is Json { is_allowed: Bool, reason: Refusal?, last_copy_of: List<TitleId> }
 
 // True if this request has loaded the volume, and `answer` is the rule's for the asker. The check
 // and the withdrawal are both held to it, so they agree whenever they find the same rows.
@@ -25,19 +26,20 @@ spec fn is_answer(answer: Refusal?, barcode: Str, asker: LibraryId?) -> Bool {
     any load_candidate(_, checked) returned found {
       named == barcode
         and checked == volume
-        and retention.refusal(found, asker else volume.owner_id) == answer
+        and withdrawal_rule.refusal(found, asker else volume.owner_id) == answer
     }
   }
 }
 
 // A librarian asks for their own library, and the depot's staff for the volume's owner.
-fn check_withdrawal(member: Member, edit tx: Tx, barcode: WithSlashes) -> Verdict {
+fn check_withdrawal(member: Member, edit tx: Tx, barcode: WithSlashes) -> WithdrawalCheck {
   claim if succeeds { is_answer(result.reason, barcode.text, member.library_id) }
   claim if succeeds { result.is_allowed == (result.reason is none) }
 
   // It lists the works that have no other copy on the shelf.
   claim if succeeds {
-    last load_candidate returned found and result.last_copy_of == retention.last_copy_of(found)
+    last load_candidate returned found
+      and result.last_copy_of == withdrawal_rule.last_copy_of(found)
   }
 
   // A library is never told that it may take a volume which is listed as a last copy.
@@ -45,15 +47,19 @@ fn check_withdrawal(member: Member, edit tx: Tx, barcode: WithSlashes) -> Verdic
 
   volume = volumes.find(edit tx, barcode.text)
   candidate = load_candidate(edit tx, volume)
-  reason = retention.refusal(candidate, member.library_id else volume.owner_id)
-  Verdict { is_allowed: reason is none, reason, last_copy_of: retention.last_copy_of(candidate) }
+  reason = withdrawal_rule.refusal(candidate, member.library_id else volume.owner_id)
+  WithdrawalCheck {
+    is_allowed: reason is none,
+    reason,
+    last_copy_of: withdrawal_rule.last_copy_of(candidate),
+  }
 }
 
 fn withdraw(librarian: Librarian, edit tx: Tx, barcode: WithSlashes) -> VolumeView {
   // A volume only leaves once the rule has allowed that for this volume and the caller's library.
   claim before mark_withdrawn(_, _, leaving) {
     any load_candidate(_, checked) returned found {
-      checked == leaving and retention.refusal(found, librarian.library_id) is none
+      checked == leaving and withdrawal_rule.refusal(found, librarian.library_id) is none
     }
   }
 
@@ -65,7 +71,7 @@ fn withdraw(librarian: Librarian, edit tx: Tx, barcode: WithSlashes) -> VolumeVi
 
   // What the check would allow goes ahead, and what it would refuse fails with the same reason.
   claim after load_candidate(_, checked) returned found {
-    if retention.refusal(found, librarian.library_id) is some(reason) {
+    if withdrawal_rule.refusal(found, librarian.library_id) is some(reason) {
       fails error.Error { code, .. } and code == reason.name
     } else {
       mark_withdrawn(volume: checked) called
@@ -77,7 +83,9 @@ fn withdraw(librarian: Librarian, edit tx: Tx, barcode: WithSlashes) -> VolumeVi
 
   volume = volumes.find(edit tx, barcode.text)
   candidate = load_candidate(edit tx, volume)
-  if retention.refusal(candidate, librarian.library_id) is some(reason) { fail error_for(reason) }
+  if withdrawal_rule.refusal(candidate, librarian.library_id) is some(reason) {
+    fail error_for(reason)
+  }
 
   withdrawn = mark_withdrawn(edit tx, librarian, volume)
   volumes.view(edit tx, withdrawn)

@@ -266,8 +266,8 @@ def the_largest_loan(library, desk):
 
 
 def two_libraries_send_the_longest_lists_at_once(library, desk):
-    other, other_desk = add_library("Weeders")
-    titles = together(lambda n: add_title(library, f"weeded-{n}"), range(500))
+    other, other_desk = add_library("Far South")
+    titles = together(lambda n: add_title(library, f"surplus-{n}"), range(500))
 
     # JSON escapes each quote, so one of these lists is over the other routes' 64 KiB.
     digits = str.maketrans("01", '"\\')
@@ -279,14 +279,14 @@ def two_libraries_send_the_longest_lists_at_once(library, desk):
     trial = call(desk, "POST", "/withdrawals", {"barcodes": ours, "is_trial": True})
     assert trial == {"withdrawn": ours, "refused": []}
 
-    def weed(n):
+    def send_list(n):
         token, barcodes = [(desk, ours), (other_desk, theirs)][n // 4]
         body = {"barcodes": barcodes[::-1] if n % 2 else barcodes}
         status, reply = send(token, "POST", "/withdrawals", body, PORTS[n % 2])
         assert status == 200, (status, reply)
         return reply
 
-    replies = together(weed, range(8))
+    replies = together(send_list, range(8))
     assert sorted(len(reply["withdrawn"]) for reply in replies) == [0] * 7 + [500]
     reasons = sorted(item["reason"] for reply in replies for item in reply["refused"])
     assert reasons == ["already_withdrawn"] * 1500 + ["last_copy"] * 2000
@@ -304,12 +304,12 @@ def a_list_goes_while_other_volumes_arrive(library, desk):
         add_volume(barcode, library, [title])
 
     with ThreadPoolExecutor(1) as pool:
-        weeding = pool.submit(call, desk, "POST", "/withdrawals", {"barcodes": barcodes})
-        while not weeding.done():
+        sent = pool.submit(call, desk, "POST", "/withdrawals", {"barcodes": barcodes})
+        while not sent.done():
             add_volume(secrets.token_hex(8), library, [other])
 
     refused = [{"barcode": barcodes[-1], "reason": "last_copy", "last_copy_of": [title]}]
-    assert weeding.result() == {"withdrawn": barcodes[:-1], "refused": refused}
+    assert sent.result() == {"withdrawn": barcodes[:-1], "refused": refused}
 
 
 def wait_until_up(port):

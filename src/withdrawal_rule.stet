@@ -1,4 +1,5 @@
-// Whether a library may withdraw a volume. Nothing here touches the database.
+// Whether a library may withdraw a volume. Nothing here touches the database, and withdrawals.stet
+// has the routes.
 import json { Json }
 import sql { Row }
 import ./access { Barcode, LibraryId, TitleId }

@@ -1,12 +1,13 @@
-// Which volumes of a list a library may withdraw. Nothing here touches the database.
+// Which volumes of a list a library may withdraw. Nothing here touches the database, and
+// withdrawal_lists.stet has the route.
 //
 // Two copies of a work are each other's spare, so the volumes can't be judged one by one on the
 // shelves as they stand. They take turns, and one that has gone is no spare for those after it.
 import ./access { Barcode, LibraryId, TitleId }
-import ./retention { Candidate, Refusal }
 import ./shelf { Volume }
+import ./withdrawal_rule { Candidate, Refusal }
 
-pub data Batch {
+pub data WithdrawalList {
   candidates: List<Candidate<TitleId>>,  // Each once, in the order sent.
   spared: Set<TitleId>,  // Their works that have a copy on the shelf which isn't in the list.
 }
@@ -15,7 +16,7 @@ pub data Batch {
 pub data Ruling { barcode: Barcode, reason: Refusal?, last_copy_of: List<TitleId> }
 
 // Returns a ruling for each volume, in their order.
-pub fn Batch.decide(self, library_id: LibraryId) -> List<Ruling> {
+pub fn WithdrawalList.decide(self, library_id: LibraryId) -> List<Ruling> {
   claim result.size == @candidates.size
   claim every at in 0..result.size { is_explained(result[at], @candidates[at].volume, library_id) }
 
@@ -55,7 +56,7 @@ pub fn Batch.decide(self, library_id: LibraryId) -> List<Ruling> {
       not safe.has(id) and not (last_turns.get(id) is some(last) and last > turn)
     })
 
-    reason = retention.first_refusal(volume, library_id, last_copy_of)
+    reason = withdrawal_rule.first_refusal(volume, library_id, last_copy_of)
     if reason is not none and volume.whereabouts() is :on_shelf { safe.extend(works) }
     rulings.push(Ruling { barcode: volume.barcode, reason, last_copy_of })
   }
@@ -76,25 +77,25 @@ spec fn is_explained(ruling: Ruling, volume: Volume, library_id: LibraryId) -> B
   }
 }
 
-spec fn Batch.shelves(self, at: Int, id: TitleId) -> Bool {
+spec fn WithdrawalList.shelves(self, at: Int, id: TitleId) -> Bool {
   @candidates.get(at) is some(candidate)
     and candidate.volume.is_shelved()
     and candidate.works.has(id)
 }
 
 // True if the work has a copy on the shelf that isn't in the list, or was refused before this turn.
-spec fn Batch.is_kept(self, rulings: [Ruling], turn: Int, id: TitleId) -> Bool {
+spec fn WithdrawalList.is_kept(self, rulings: [Ruling], turn: Int, id: TitleId) -> Bool {
   @spared.has(id) or any at in 0..turn {
     @shelves(at, id) and at < rulings.size and rulings[at].reason is not none
   }
 }
 
-spec fn Batch.has_spare(self, rulings: [Ruling], turn: Int, id: TitleId) -> Bool {
+spec fn WithdrawalList.has_spare(self, rulings: [Ruling], turn: Int, id: TitleId) -> Bool {
   @is_kept(rulings, turn, id) or any later in turn + 1..@candidates.size { @shelves(later, id) }
 }
 
 // For each work, the position of the last volume in the list that has it on the shelf.
-fn Batch.last_turns(self) -> Map<TitleId, Int> {
+fn WithdrawalList.last_turns(self) -> Map<TitleId, Int> {
   claim every id: TitleId {
     if result.get(id) is some(last) { @shelves(last, id) }
   }

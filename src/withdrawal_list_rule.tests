@@ -15,8 +15,8 @@ fn copy_of(
 
 // What North is told of each volume, as in "goes" or "last_copy [1]".
 fn fates(candidates: [Candidate<TitleId>], spared: [Int] = []) -> List<Text> {
-  batch = Batch { candidates, spared: Set.of(spared.map(id => TitleId(id))) }
-  batch.decide(north).map(ruling => match ruling.reason {
+  list = WithdrawalList { candidates, spared: Set.of(spared.map(id => TitleId(id))) }
+  list.decide(north).map(ruling => match ruling.reason {
     none => "goes"
     some(:last_copy) => "last_copy {ruling.last_copy_of.map(id => id.value)}"
     some(reason) => "{reason}"
