@@ -4,7 +4,7 @@ import ./helpers { volume_row }
 const a = TitleId(0)
 const b = TitleId(1)
 
-fn request(id: Int, title_id: TitleId, reader: Str, library_id: Int = 1) -> Request {
+fn in_line(id: Int, title_id: TitleId, reader: Str, library_id: Int = 1) -> HoldInLine {
   hold = Hold {
     id: HoldId(id),
     library_id: LibraryId(library_id),
@@ -12,22 +12,22 @@ fn request(id: Int, title_id: TitleId, reader: Str, library_id: Int = 1) -> Requ
     requested_at: Moment.epoch(),
   }
 
-  Request { title_id, hold }
+  HoldInLine { title_id, hold }
 }
 
 // The volume v1, which is the only copy of a. It's bound with b, which has these on the shelf.
-fn offer(requests: [Request], copies_of_b: List<Text> = ["v1"]) -> Offer {
+fn offer(holds: [HoldInLine], copies_of_b: List<Text> = ["v1"]) -> Offer {
   volume = volume_row("v1")
   works = [
     Work { id: a, copies: [volume.barcode] },
     Work { id: b, copies: copies_of_b.map(code => Barcode(code)) },
   ]
-  Offer { volume, works, requests }
+  Offer { volume, works, holds }
 }
 
 test "the earliest hold on the title is served, even by the last copy" {
-  ann = request(2, a, "ann")
-  expect offer([request(3, a, "bo"), ann, request(4, b, "cy")]).decide(a) == :lend(ann.hold)
+  ann = in_line(2, a, "ann")
+  expect offer([in_line(3, a, "bo"), ann, in_line(4, b, "cy")]).decide(a) == :lend(ann.hold)
 }
 
 test "the first refusal that applies is given" {
@@ -36,33 +36,33 @@ test "the first refusal that applies is given" {
   expect gone.decide(TitleId(9)) == :refuse(:already_withdrawn)
   expect out.decide(TitleId(9)) == :refuse(:on_loan)
   expect offer([]).decide(TitleId(9)) == :refuse(:not_linked)
-  expect offer([request(1, b, "bo")]).decide(a) == :refuse(:nobody_waiting)
+  expect offer([in_line(1, b, "bo")]).decide(a) == :refuse(:nobody_waiting)
 }
 
 test "an earlier reader of another work keeps its only copy, but not one of two" {
-  requests = [request(1, b, "bo"), request(2, a, "ann")]
-  expect offer(requests).decide(a) == :refuse(:earlier_reader)
-  expect offer(requests, ["v1", "v1"]).decide(a) == :refuse(:earlier_reader)
-  expect offer(requests, ["v1", "v2"]).decide(a) == :lend(requests[1].hold)
+  holds = [in_line(1, b, "bo"), in_line(2, a, "ann")]
+  expect offer(holds).decide(a) == :refuse(:earlier_reader)
+  expect offer(holds, ["v1", "v1"]).decide(a) == :refuse(:earlier_reader)
+  expect offer(holds, ["v1", "v2"]).decide(a) == :lend(holds[1].hold)
 }
 
 test "a reader's own earlier hold doesn't stop their loan, but one just behind it does" {
-  (for_b, for_a) = (request(1, b, "ann"), request(3, a, "ann"))
+  (for_b, for_a) = (in_line(1, b, "ann"), in_line(3, a, "ann"))
   expect offer([for_b, for_a]).decide(a) == :lend(for_a.hold)
 
-  crowded = offer([for_b, request(2, b, "bo"), for_a])
+  crowded = offer([for_b, in_line(2, b, "bo"), for_a])
   expect crowded.decide(a) == :refuse(:earlier_reader)
   expect crowded.decide(b) == :lend(for_b.hold)
 }
 
 test "two libraries' readers with one code are different people" {
-  (north, south) = (request(1, b, "ann"), request(2, a, "ann", library_id: 2))
+  (north, south) = (in_line(1, b, "ann"), in_line(2, a, "ann", library_id: 2))
   expect offer([north, south]).decide(a) == :refuse(:earlier_reader)
   expect offer([north, south]).served_with(north.hold) == [HoldId(1)]
 }
 
 test "a loan serves its reader's holds on every work, wherever they stand" {
-  ann = request(1, a, "ann")
-  expect offer([request(3, b, "ann"), request(2, b, "bo"), ann]).served_with(ann.hold)
+  ann = in_line(1, a, "ann")
+  expect offer([in_line(3, b, "ann"), in_line(2, b, "bo"), ann]).served_with(ann.hold)
     == [HoldId(1), HoldId(3)]
 }

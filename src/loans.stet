@@ -10,7 +10,7 @@ import server/row_ids
 import server/verbs { Verbs }
 import ./access { Barcode, Cataloger, HoldId, LibraryId, LoanId, Login, Member, TitleId }
 import ./fields { Paging }
-import ./lending { Offer, Refusal, Request }
+import ./lending { Offer, Refusal, HoldInLine }
 import ./lines { Hold }
 import ./shelf { Volume }
 import ./titles
@@ -93,15 +93,15 @@ fn load_offer(edit tx: Tx, cataloger: Cataloger, volume: Volume) -> Offer {
   // The rule is asked about this very volume, and all of the works and holds that were found.
   claim if succeeds {
     result.volume == volume
-      and volumes.works_with_copies(volume: volume) returned result.works
-      and Tx.all<Request> returned result.requests
+      and shelf.works_with_copies(volume: volume) returned result.works
+      and Tx.all<HoldInLine> returned result.holds
   }
 
-  works = volumes.works_with_copies(edit tx, volume)
-  requests = tx.all<Request>("""
+  works = shelf.works_with_copies(edit tx, volume)
+  holds = tx.all<HoldInLine>("""
     select * from {access.every_hold(cataloger)} where title_id = any({works.map(work => work.id)})
     """)
-  Offer { volume, works, requests }
+  Offer { volume, works, holds }
 }
 
 // The volume's row is written first, so that two loans of it take turns. Otherwise Postgres could

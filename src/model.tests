@@ -26,11 +26,9 @@ pub table Spelling | written: Str             | meaning: Str {
   plain_school     | "Ecole Sud"              | "ecole sud"
 }
 
-pub data Request { record: Record, library: Library, code: Code }
+pub data Hold { record: Record, library: Library, code: Code }
 
-pub fn from_north(code: Code, record: Record) -> Request {
-  Request { record, library: :north, code }
-}
+pub fn from_north(code: Code, record: Record) -> Hold { Hold { record, library: :north, code } }
 
 pub data Volume {
   book: Book,
@@ -40,12 +38,12 @@ pub data Volume {
   is_withdrawn: Bool = false,
 }
 
-pub data Loan { book: Book, request: Request }
+pub data Loan { book: Book, hold: Hold }
 
 pub data Model {
   // For each record, the one that it has been merged into, or itself.
   work_of: List<Record> = [:a, :b, :c, :d],
-  requests: List<Request> = [],              // oldest first
+  holds: List<Hold> = [],                    // oldest first
   loans: List<Loan> = [],                    // those that aren't returned, oldest first
   names: List<Spelling> = [:north, :south],  // each library's, including any that are added
 
@@ -71,12 +69,12 @@ pub fn Model.copies(self, record: Record) -> List<Volume> {
 
 pub fn Model.is_out(self, book: Book) -> Bool { @loans.any(loan => loan.book == book) }
 
-fn Request.reader(self) -> (Library, Code) { (@library, @code) }
+fn Hold.reader(self) -> (Library, Code) { (@library, @code) }
 
 pub fn Model.line(self, record: Record) -> List<(Library, Code)> {
   var line = List<(Library, Code)>()
-  for request in @requests {
-    if @work(request.record) == @work(record) { line.push_unique((request.library, request.code)) }
+  for hold in @holds {
+    if @work(hold.record) == @work(record) { line.push_unique((hold.library, hold.code)) }
   }
 
   line
@@ -96,9 +94,9 @@ pub fn Model.why_it_stays(self, volume: Volume, asker: Library) -> Text? {
   none
 }
 
-// Where the title's first reader is among all of the requests.
-fn Model.first_request(self, record: Record) -> Int? {
-  @requests.find_where(request => @work(request.record) == @work(record))
+// Where the title's first reader is among all of the holds.
+fn Model.first_hold(self, record: Record) -> Int? {
+  @holds.find_where(hold => @work(hold.record) == @work(record))
 }
 
 fn Model.why_not_lent(self, volume: Volume, record: Record) -> Text? {
@@ -106,23 +104,23 @@ fn Model.why_not_lent(self, volume: Volume, record: Record) -> Text? {
   if @is_out(volume.book) { return "on_loan" }
   if not @works_in(volume).has(@work(record)) { return "not_linked" }
 
-  first = @first_request(record) else return "nobody_waiting"
-  for earlier in @requests[..first] {
+  first = @first_hold(record) else return "nobody_waiting"
+  for earlier in @holds[..first] {
     is_needed = @last_copy_of(volume).has(@work(earlier.record))
-    if is_needed and earlier.reader() != @requests[first].reader() { return "earlier_reader" }
+    if is_needed and earlier.reader() != @holds[first].reader() { return "earlier_reader" }
   }
 
   none
 }
 
-// Each title's first request, if it could be served now, with the copy to fetch.
-pub fn Model.pulls(self) -> List<(Request, Volume)> {
-  var pulls = List<(Request, Volume)>()
-  for at, request in @requests {
-    if @first_request(request.record) != at { continue }
-    allowed = @volumes.filter(volume => @why_not_lent(volume, request.record) is none)
+// Each title's first hold, if it could be served now, with the copy to fetch.
+pub fn Model.pulls(self) -> List<(Hold, Volume)> {
+  var pulls = List<(Hold, Volume)>()
+  for at, hold in @holds {
+    if @first_hold(hold.record) != at { continue }
+    allowed = @volumes.filter(volume => @why_not_lent(volume, hold.record) is none)
     best = allowed.min_by(volume => (@works_in(volume).size, Int(volume.book))) else continue
-    pulls.push((request, best))
+    pulls.push((hold, best))
   }
 
   pulls
@@ -134,8 +132,8 @@ pub fn id_of(record: Record) -> Int { Int(record) + 1 }
 // ## Steps
 
 pub type Step =
-  | hold(Request)
-  | end_hold(Request)
+  | hold(Hold)
+  | end_hold(Hold)
   | merge(Record, Record)
   | add_v5(Library, Contents)
   | move(Book, Tray)
@@ -174,16 +172,16 @@ pub fn Model.apply(edit self, step: Step) -> Outcome {
   match step {
     :hold(new) => {
       if @line(new.record).has((new.library, new.code)) { return :refused(409, "already_in_line") }
-      @requests.push(new)
+      @holds.push(new)
       :placed(@line(new.record).size)
     }
     :end_hold(ended) => {
-      @requests.retain(request => {
-        (request.library, request.code) != (ended.library, ended.code)
-          or before.work(request.record) != before.work(ended.record)
+      @holds.retain(hold => {
+        (hold.library, hold.code) != (ended.library, ended.code)
+          or before.work(hold.record) != before.work(ended.record)
       })
 
-      if @requests == before.requests { :not_found } else { :done(204) }
+      if @holds == before.holds { :not_found } else { :done(204) }
     }
     :merge(survivor, duplicate) => @merge(before.work(survivor), before.work(duplicate))
     :add_v5(owner, records) => {
@@ -263,11 +261,11 @@ fn Model.lend(edit self, record: Record, book: Book) -> Outcome {
 
   (library, code) = @line(record)[0]
   served = @works_in(volume).filter(work => @line(work).has((library, code)))
-  @requests.retain(request => {
-    request.reader() != (library, code) or not served.has(before.work(request.record))
+  @holds.retain(hold => {
+    hold.reader() != (library, code) or not served.has(before.work(hold.record))
   })
 
-  @loans.push(Loan { book, request: Request { record, library, code } })
+  @loans.push(Loan { book, hold: Hold { record, library, code } })
   :lent(Int(library) + 1, code.name, id_of(@work(record)), served.size)
 }
 

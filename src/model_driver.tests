@@ -6,18 +6,18 @@ import ./helpers {
   send_contents, send_hold, send_library, send_list, send_loan, send_merge, send_relink,
   send_rename, send_return, send_withdrawal, volume_body,
 }
-import ./model { Library, Model, Outcome, Record, Report, Request, Step, Volume, id_of }
+import ./model { Hold, Library, Model, Outcome, Record, Report, Step, Volume, id_of }
 
 // Gives the server the model's libraries, titles and volumes, and gives both the waiting readers.
-pub fn set_up(edit model: Model, waiting: [Request]) -> List<Branch> {
+pub fn set_up(edit model: Model, waiting: [Hold]) -> List<Branch> {
   branches = Library.all.map(library => new_library(library.name))
   for record in Record.all { _ = new_title(branches[0], record.name) }
   for volume in model.volumes {
     new_volume(volume.book.name, branches[Int(volume.owner)], volume.records.map(id_of))
   }
 
-  for request in waiting {
-    expect send(:hold(request), branches) == model.apply(:hold(request))
+  for hold in waiting {
+    expect send(:hold(hold), branches) == model.apply(:hold(hold))
   }
 
   branches
@@ -89,13 +89,13 @@ fn expect_pulls_to_match(model: Model) {
   list = admin().get("/pulls")
   pulls = model.pulls()
   expect list.int_at("items.size") == pulls.size
-  for at, (request, volume) in pulls {
-    work = model.work(request.record)
+  for at, (hold, volume) in pulls {
+    work = model.work(hold.record)
     item = json.object()
       .put("title_id", id_of(work))
       .put("name", work.name)
       .put("hold_id", admin().get("/titles/{id_of(work)}").int_at("line.0.id"))
-      .put("library_id", Int(request.library) + 1)
+      .put("library_id", Int(hold.library) + 1)
       .put("barcode", volume.book.name)
       .put("tray", volume.tray)
     expect list.json_at("items.{at}") == item.finish()
@@ -106,12 +106,12 @@ fn expect_pulls_to_match(model: Model) {
 fn expect_loans_to_match(model: Model, branches: [Branch], viewer: Library?) {
   client = if viewer is some(library) { branches[Int(library)].desk } else { admin() }
   list = client.get("/loans")
-  loans = model.loans.filter(loan => viewer is none or viewer == loan.request.library)
+  loans = model.loans.filter(loan => viewer is none or viewer == loan.hold.library)
   expect column(list, "items", "barcode") == loans.map(loan => "{loan.book}")
-  expect column(list, "items", "reader") == loans.map(loan => "{loan.request.code}")
-  expect column(list, "items", "library_id") == loans.map(loan => "{Int(loan.request.library) + 1}")
+  expect column(list, "items", "reader") == loans.map(loan => "{loan.hold.code}")
+  expect column(list, "items", "library_id") == loans.map(loan => "{Int(loan.hold.library) + 1}")
   expect column(list, "items", "title_id")
-    == loans.map(loan => "{id_of(model.work(loan.request.record))}")
+    == loans.map(loan => "{id_of(model.work(loan.hold.record))}")
 }
 
 fn expect_title_to_match(model: Model, record: Record) {

@@ -2,16 +2,16 @@
 import random
 import server/scenarios
 import ./helpers { with_server }
-import ./model { Book, Code, Library, Model, Record, Request, Step, from_north }
+import ./model { Book, Code, Hold, Library, Model, Record, Step, from_north }
 import ./model_driver { expect_check_to_match, expect_views_to_match, send, set_up }
 
 with scenarios
 
-type Requests = List<Request> where it.size <= 8
+type Holds = List<Hold> where it.size <= 8
 type Steps = List<Step> where it.size <= 16
 
 // Holds come first, so that a merge usually has lines to combine.
-test "the server agrees with a plain model" (waiting: Requests, steps: Steps) {
+test "the server agrees with a plain model" (waiting: Holds, steps: Steps) {
   set_time_limit(10m)
   expect_steps_to_match(waiting, steps)
 }
@@ -64,8 +64,8 @@ fn desk_step(model: Model, edit rng: random.Rng) -> Step {
     3 => :bind(book, [record, other])
     4..=7 => :take_back(book)
     8..=11 => :lend(record, book)
-    12..=14 if model.pulls().last() is some((request, volume)) => :lend(request.record, volume.book)
-    else => :hold(Request { record, library, code: Code.all[rng.below(2)] })
+    12..=14 if model.pulls().last() is some((hold, volume)) => :lend(hold.record, volume.book)
+    else => :hold(Hold { record, library, code: Code.all[rng.below(2)] })
   }
 }
 
@@ -89,7 +89,7 @@ test "the server agrees with the model on lists whose volumes share works" {
   expect_steps_to_match([from_north(:ann, :a)], steps)
 }
 
-fn expect_steps_to_match(waiting: [Request], steps: [Step]) {
+fn expect_steps_to_match(waiting: [Hold], steps: [Step]) {
   with_server(() => {
     var model = Model {}
     branches = set_up(edit model, waiting)

@@ -5,7 +5,8 @@
 // new way off the shelf also needs a migration, which replaces the rule
 // last_copy_stays_for_each_work and the index off_the_shelf.
 import sql { Row }
-import ./access { Barcode, LibraryId, Links, Volumes }
+import server/db { Tx }
+import ./access { Barcode, LibraryId, Links, TitleId, Volumes }
 
 pub data Volume is Row {
   barcode: Barcode,
@@ -50,3 +51,18 @@ pub fn shelved_links() -> sql.Rows<Links> {
 
 // Postgres reads these from the index off_the_shelf, for as long as the two conditions agree.
 pub fn absent_volumes() -> sql.Rows<Volumes> { access.volumes().where("not ({is_on_shelf})") }
+
+// A work, with some of its copies on the shelf. Any two are enough to tell whether a volume is the
+// last, but one wouldn't be.
+pub data Work is Row { id: TitleId, copies: List<Barcode> }
+
+// Returns the works in a volume, each with up to two of its copies on the shelf.
+pub fn works_with_copies(edit tx: Tx, volume: Volume) -> List<Work> {
+  tx.all<Work>("""
+    select link.title_id as id,
+      array(
+        select shelved.barcode from {shelved_links()} shelved
+        where shelved.title_id = link.title_id limit 2) as copies
+    from {access.links()} link where link.barcode = {volume.barcode} order by link.position
+    """)
+}

@@ -10,7 +10,6 @@ import ./fields { Code, PathCode }
 import ./libraries
 import ./shelf { Volume }
 import ./titles
-import ./withdrawal_rule
 import ./writes
 
 pub fn add_routes(edit router: http.Router<Login>) {
@@ -54,7 +53,7 @@ pub fn on_loan() -> error.Error {
   error.conflict("That volume is out on loan.", code: "on_loan")
 }
 
-pub data Work is Json, Row { id: TitleId, name: Text, author: Text? }
+pub data WorkView is Json, Row { id: TitleId, name: Text, author: Text? }
 
 pub data VolumeView is Json {
   barcode: Barcode,
@@ -62,11 +61,11 @@ pub data VolumeView is Json {
   tray: Text,
   withdrawn_at: Moment?,
   due_at: Moment?,
-  titles: List<Work>,
+  titles: List<WorkView>,
 }
 
 pub fn view(edit tx: Tx, volume: Volume) -> VolumeView {
-  works = tx.all<Work>("""
+  works = tx.all<WorkView>("""
     select title.id, title.name, title.author
     from {access.links()} join {access.titles()} on title.id = volume_title.title_id
     where volume_title.barcode = {volume.barcode} order by volume_title.position
@@ -120,17 +119,6 @@ pub fn title_ids(edit tx: Tx, volume: Volume) -> List<TitleId> {
   tx.all<TitleId>(
     "select title_id from {access.links()} where barcode = {volume.barcode} order by position"
   )
-}
-
-// Returns the works in a volume, each with up to two of its copies on the shelf.
-pub fn works_with_copies(edit tx: Tx, volume: Volume) -> List<withdrawal_rule.Work> {
-  tx.all<withdrawal_rule.Work>("""
-    select link.title_id as id,
-      array(
-        select shelved.barcode from {shelf.shelved_links()} shelved
-        where shelved.title_id = link.title_id limit 2) as copies
-    from {access.links()} link where link.barcode = {volume.barcode} order by link.position
-    """)
 }
 
 data Move is Json { tray: Code }

@@ -2,11 +2,8 @@
 // has the routes.
 import json { Json }
 import sql { Row }
-import ./access { Barcode, LibraryId, TitleId }
-import ./shelf { Volume }
-
-// A work, with some of the volumes on the shelves that hold it. Any two are enough to decide by.
-pub data Work is Row { id: TitleId, copies: List<Barcode> }
+import ./access { LibraryId, TitleId }
+import ./shelf { Volume, Work }
 
 // A volume with no works would seem to be the last copy of nothing, and so free to go.
 pub type Works<W> = List<W> where not it.is_empty()

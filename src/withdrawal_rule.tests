@@ -1,3 +1,4 @@
+import ./access { Barcode }
 import ./helpers { volume_row }
 
 const owner = LibraryId(1)

@@ -7,9 +7,9 @@ import server/http { WithSlashes }
 import server/row
 import server/verbs { Verbs }
 import ./access { Librarian, LibraryId, Login, Member, TitleId }
-import ./shelf { Volume }
+import ./shelf { Volume, Work }
 import ./volumes { VolumeView }
-import ./withdrawal_rule { Candidate, Refusal, Work, Works }
+import ./withdrawal_rule { Candidate, Refusal, Works }
 import ./writes
 
 pub fn add_routes(edit router: http.Router<Login>) {
@@ -97,7 +97,7 @@ fn load_candidate(edit tx: Tx, volume: Volume) -> Candidate<Work> {
     result.volume == volume and last Tx.all<Work> returned rows and result.works == rows
   }
 
-  works = volumes.works_with_copies(edit tx, volume)
+  works = shelf.works_with_copies(edit tx, volume)
   Candidate {
     volume,
     works: Works.of(works) else fail error.other("no works were found in a volume"),
