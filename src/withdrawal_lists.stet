@@ -2,6 +2,7 @@
 // is decided in withdrawal_list_rule.stet.
 import error
 import json { Json }
+import sql { Row }
 import server/db { Tx }
 import server/http
 import server/row_ids
@@ -86,32 +87,49 @@ fn load_list(edit tx: Tx, sent: [Text]) -> WithdrawalList {
   WithdrawalList { candidates, spared: Set.of(with_spares(edit tx, works.keys(), codes)) }
 }
 
+// One of a work's last few barcodes is usually a spare, so that many are looked up first. Past one
+// volume's worth of works, it's quicker to go straight to the full search. These only affect the
+// time, since the full search finds every spare that the shortcut does.
+const shortcut_copies = 4
+const shortcut_works = 1000
+
+// One of the list's works, numbered from 1.
+data Wanted is Row { id: TitleId, number: Int }
+
 // Returns the works that have a copy on the shelf which isn't listed.
-//
-// One of a work's last few barcodes usually will do, and is looked up. Past those, or past one
-// volume's worth of works, a set of all that's off the shelf is quicker. That's made from an array
-// so that Postgres hashes it at any size, and `offset 0` keeps it from reading other works' links.
 fn with_spares(edit tx: Tx, works: [TitleId], listed: [PathCode]) -> List<TitleId> {
-  tx.all<TitleId>("""
-    select work.id from unnest({works}::bigint[]) with ordinality work (id, turn)
-    where (
-      (work.turn <= 1000 and exists (
-        select 1
-        from (
-          select link.barcode from {access.links()} link
-          where link.title_id = work.id order by link.barcode desc limit 4) latest
-        where latest.barcode not in (select unnest({listed}::text[]))
-          and (
-            select {shelf.is_on_shelf}
-            from {access.volumes()} where volume.barcode = latest.barcode)))
-      or exists (
-        select 1 from {access.links()} link
-        where link.title_id = work.id
-          and link.barcode not in (select unnest({listed}::text[]))
-          and link.barcode not in (
-            select unnest(array(select volume.barcode from {shelf.absent_volumes()})))
-        offset 0))
-    """)
+  wanted: sql.Rows<Wanted> =
+    "select * from unnest({works}::bigint[]) with ordinality work (id, number)"
+  spared = wanted.where("(({shortcut_finds_spare(listed)}) or ({search_finds_spare(listed)}))")
+  tx.all<TitleId>("select id from {spared} spared")
+}
+
+fn shortcut_finds_spare(listed: [PathCode]) -> sql.Where<Wanted> {
+  """
+    wanted.number <= {shortcut_works} and exists (
+      select 1
+      from (
+        select link.barcode from {access.links()} link
+        where link.title_id = wanted.id order by link.barcode desc limit {shortcut_copies}) latest
+      where latest.barcode not in (select unnest({listed}::text[]))
+        and (
+          select {shelf.is_on_shelf} from {access.volumes()} where volume.barcode = latest.barcode))
+    """
+}
+
+// Tests each of the work's copies against a set of all that's off the shelf. That's made from an
+// array so that Postgres hashes it at any size, and `offset 0` keeps it from reading other works'
+// links.
+fn search_finds_spare(listed: [PathCode]) -> sql.Where<Wanted> {
+  """
+    exists (
+      select 1 from {access.links()} link
+      where link.title_id = wanted.id
+        and link.barcode not in (select unnest({listed}::text[]))
+        and link.barcode not in (
+          select unnest(array(select volume.barcode from {shelf.absent_volumes()})))
+      offset 0)
+    """
 }
 
 fn report_on(sent: [Text], rulings: [Ruling]) -> Report {
