@@ -20,8 +20,8 @@ pub type Role = librarian | cataloger | admin
 pub Role is Json
 pub Role is Row
 
-// What a request signed in with. ADMIN_TOKEN is a setting, so it has no stored hash. Only a new
-// hold has a ticket.
+// What a request signed in with. ADMIN_TOKEN is a setting, so it has no stored hash. The ticket is
+// only carried here, for turns.stet.
 pub type Login { account_id: Int, token_hash: [u8; 32]?, pub readonly ticket: Ticket? }
 
 pub check Admin { staff: Staff<Login> }
@@ -79,20 +79,8 @@ const admin_id = 1
 
 data Account is Row { id: Int, role: Role, library_id: LibraryId? }
 
-pub fn sign_in(request: http.SignInRequest, admin_token: keys.Key) -> auth.SignIn<Login> {
-  head = request.without_body()
-  if head.method != "POST" or not head.path.ends_with("/holds") {
-    return identify(request, admin_token, none)
-  }
-
-  // A hold hasn't arrived until its body has, or a slow sender would keep everyone waiting. Given
-  // this answer, the server reads the body and asks again.
-  if request.with_body() is none { return :down }
-  turns.arrive(ticket => identify(request, admin_token, ticket))
-}
-
 // The first admin's token is a setting. Every other is stored, as its hash.
-fn identify(
+pub fn identify(
   request: http.SignInRequest,
   admin_token: keys.Key,
   ticket: Ticket?,

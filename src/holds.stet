@@ -8,10 +8,12 @@ import ./access { HoldId, Librarian, LibraryId, Login, Member, TitleId }
 import ./fields { PathCode }
 import ./lines { Hold }
 import ./titles
+import ./turns
 import ./writes
 
 pub fn add_routes(edit router: http.Router<Login>) {
-  writes.add_in_turn(edit router, "POST /titles/:id/holds", place_hold)
+  // POST /titles/:id/holds, which waits for earlier holds before it calls its handler.
+  turns.add_hold_route(edit router, place_hold)
   writes.add(edit router, "DELETE /titles/:id/holds/:reader*", end_hold)
 }
 

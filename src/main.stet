@@ -59,7 +59,7 @@ claim never uses holds.line_of except [title_view.show_title, merges.move_line]
 claim never uses access.libraries_to_edit except [libraries.add_library, libraries.rename_library]
 
 // Every write is of a kind that refuses what its handler wouldn't read.
-claim never uses http.Router.writes except [writes.add, writes.add_in_turn]
+claim never uses http.Router.writes except [writes.add, turns.add_hold_route]
 
 fn add_routes(edit router: http.Router<Login>) {
   libraries.add_routes(edit router)
@@ -111,7 +111,10 @@ fn main() {
           host,
           port,
           http_config,
-          request => access.sign_in(request, admin_token),
+          request => turns.sign_in(
+            request,
+            ticket => access.identify(request, admin_token, ticket),
+          ),
           http.json_errors,
           add_routes,
         )

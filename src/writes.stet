@@ -9,8 +9,7 @@ import server/marks
 import server/repeats
 import server/row_ids
 import server/verbs { Caller, Outcome }
-import ./access { Librarian, Login }
-import ./turns
+import ./access { Login }
 
 // W is the handler's first parameter, and `..A` stands for those that are read from the request.
 pub fn add<W: Caller<Login>, A: record of Input, O: row_ids.Searchable + Outcome of db.Recorded>(
@@ -25,25 +24,8 @@ pub fn add<W: Caller<Login>, A: record of Input, O: row_ids.Searchable + Outcome
   router.writes(route.planned, call => run<W, A, O>(call, use, handler))
 }
 
-// Like `add`, for a write that has to wait for those that came before it.
-pub fn add_in_turn<A: record of Input, O: row_ids.Searchable + Outcome of db.Recorded>(
-  edit router: http.Router<Login>,
-  route: Route<Librarian, A>,
-  handler: pure fn(Librarian, edit Tx, ..A) -> O fails error.Error allowing marks.InTx,
-) {
-  from handler
-
-  use = router.use_of_keys<O>(:optional)
-
-  // With a time limit, it has request slots of its own, so those that wait can't use up the
-  // others'.
-  router.with(http.Options { time_limit: 30s }, group => group.writes(route.planned, call => {
-    ticket = call.by.id.ticket else fail error.other("sign-in gave this write no ticket")
-    turns.in_turn(ticket, () => run<Librarian, A, O>(call, use, handler))
-  }))
-}
-
-fn run<W: Caller<Login>, A: record of Input, O: row_ids.Searchable + Outcome of db.Recorded>(
+// Answers one call of a write, for `add` and for the one route that turns.stet adds.
+pub fn run<W: Caller<Login>, A: record of Input, O: row_ids.Searchable + Outcome of db.Recorded>(
   call: http.Call<W.By>,
   use: repeats.Use,
   handler: pure fn(W, edit Tx, ..A) -> O fails error.Error allowing marks.InTx,
@@ -84,7 +66,7 @@ fn refuse_body(body: [u8]) {
 
 // A method and a path, as in "POST /titles/:id/merge". It doesn't compile unless each `:name` is
 // read.
-pub type Route<W: Caller<Login>, A> { planned: read http.Planned<http.Writes, W.By> }
+pub type Route<W: Caller<Login>, A> { pub readonly planned: read http.Planned<http.Writes, W.By> }
 
 pub Route<W: Caller<Login>, A: record of Input> is FromLiteral<()> {
   fn plan(pieces: [Str], _known: [type_parts.Nothing?]) -> http.Planned<http.Writes, W.By>
