@@ -1,11 +1,10 @@
 """Merges titles as large as README.md's while the depot goes on working. slow/run runs this."""
 import itertools
-import os
-import subprocess
 import time
 from concurrent.futures import ThreadPoolExecutor
 
-from crowd import ADMIN, PORTS, add_library, add_title, add_volume, call, run, send
+from support.harness import ADMIN, PORTS, add_library, add_title, add_volume, call, run, send
+from support.rows import psql
 
 READERS = 66_000
 COPIES = 60_000
@@ -14,7 +13,7 @@ COPIES = 60_000
 def add_large_titles(library, name):
     """Returns two titles that share the copies between them, with every reader in both lines."""
     one, other = add_title(library, name), add_title(library, f"{name}-too")
-    rows = f"""
+    psql(f"""
         insert into hold (title_id, library_id, reader)
           select title, {library}, n
           from generate_series(1, {READERS}) n, unnest(array[{one}, {other}]) title;
@@ -23,8 +22,7 @@ def add_large_titles(library, name):
         insert into volume_title (barcode, title_id, position)
           select '{name}-' || n, case n % 2 when 0 then {one} else {other} end, 0
           from generate_series(1, {COPIES}) n;
-        analyze hold, volume, volume_title"""
-    subprocess.run(["psql", "-q", os.environ["DATABASE_URL"], "-c", rows], check=True)
+        analyze hold, volume, volume_title""")
     return one, other
 
 

@@ -1,12 +1,15 @@
 """Fills a depot whose rows Postgres last counted when it was nearly empty. slow/run runs this."""
-from crowd import add_hold, add_title, add_volume, run
-from new_depot import every_route_is_quick, expect_pulls, nothing_is_counted, rows_are_counted
+from support.harness import add_hold, add_title, add_volume, run
+from support.rows import count_rows, stop_counting_rows
+from support.timed import every_route_is_quick, expect_pulls
 
 
-def a_few_titles_arrive(library, desk):
+def count_a_few_titles(library, desk):
+    stop_counting_rows()
     for n in range(1, 61):
         add_volume(f"early-{n}", library, [add_title(library, f"early-{n}")])
         add_hold(desk, n, "ann")
+    count_rows()
 
 
 def the_pulls_are_read_often(_library, _desk):
@@ -15,4 +18,4 @@ def the_pulls_are_read_often(_library, _desk):
         expect_pulls(2, [(n, f"early-{n}") for n in range(1, 61)])
 
 
-run([nothing_is_counted, a_few_titles_arrive, rows_are_counted, the_pulls_are_read_often] + [every_route_is_quick] * 3)
+run([the_pulls_are_read_often] + [every_route_is_quick] * 3, set_up=count_a_few_titles)

@@ -1,15 +1,18 @@
 """Reads the pulls when nearly all volumes are in a few titles. slow/run runs this."""
 import random
 
-from crowd import psql, run
-from new_depot import expect_pulls, nothing_is_counted
-from restored_depot import restore
+from support.harness import run
+from support.rows import numbered_titles, psql, restore, stop_counting_rows
+from support.timed import expect_pulls
+
+
+def set_up(_library, _desk):
+    stop_counting_rows()
 
 
 def runs_of_journals(library, _desk):
     restore(f"""
-        insert into title (library_id, record_number, name, search_text)
-          select {library}, n, n, n from generate_series(1, 250) n;
+        {numbered_titles(library, 250)};
         insert into volume (barcode, owner_id, tray)
           select id || '-' || n, {library}, 'T' from title, generate_series(2, 1601) n;
         insert into volume_title select barcode, split_part(barcode, '-', 1)::bigint, 0 from volume;
@@ -46,4 +49,4 @@ def runs_of_any_shape(library, _desk):
         expect_pulls(3, [(title, f"{title}-{100000 + best}") for title in range(first, first + titles)][:100])
 
 
-run([nothing_is_counted, runs_of_journals, runs_of_any_shape])
+run([runs_of_journals, runs_of_any_shape], set_up=set_up)

@@ -1,18 +1,12 @@
 """Withdraws lists of 500 volumes from a depot with a million titles. slow/run runs this."""
 import time
 
-from crowd import call, psql, run
-from many_copies import add_copies
+from support.harness import call, run
+from support.rows import add_copies, large_depot, psql
 
 
-def a_million_titles_arrive(library, _desk):
-    """Titles 1 to 600,000 have a copy each."""
-    psql(f"""
-        insert into title (library_id, record_number, name, search_text)
-          select {library}, n, n, n from generate_series(1, 1000000) n;
-        insert into volume (barcode, owner_id, tray)
-          select 'single-' || n, {library}, 'T' from generate_series(1, 600000) n;
-        insert into volume_title select 'single-' || n, n, 0 from generate_series(1, 600000) n""")
+def add_a_large_depot(library, _desk):
+    psql(large_depot(library))
 
 
 def add_volumes(library, name, works, title):
@@ -75,11 +69,10 @@ def every_copy_of_the_same_thousand_works(library, desk):
 
 
 run([
-    a_million_titles_arrive,
     every_volume_has_a_spare,
     every_copy_of_one_title,
     every_volume_has_a_thousand_works,
     every_copy_of_an_anthology,
     ten_thousand_copies_of_an_anthology_have_gone,
     every_copy_of_the_same_thousand_works,
-])
+], set_up=add_a_large_depot)

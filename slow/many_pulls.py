@@ -1,14 +1,14 @@
 """Reads the pulls with a million titles and 20,000 holds, in several shapes. slow/run runs this."""
 import time
 
-from crowd import ADMIN, call, list_all, psql, run
+from support.harness import ADMIN, call, list_all, run
+from support.rows import numbered_titles, psql
 
 
-def a_million_titles_arrive(library, _desk):
+def add_titles_of_each_shape(library, _desk):
     """Titles 1 to 300,000 have a copy each, and those from 400,001 are bound, 1,000 to a volume."""
     psql(f"""
-        insert into title (library_id, record_number, name, search_text)
-          select {library}, n, n, n from generate_series(1, 1000000) n;
+        {numbered_titles(library, 1_000_000)};
         create temporary table arrival as
           select 'single-' || n as barcode, n as title_id from generate_series(1, 300000) n
           union all select 'popular-' || n, 1 + n % 20000 from generate_series(1, 100000) n
@@ -19,7 +19,7 @@ def a_million_titles_arrive(library, _desk):
         analyze title, volume, volume_title, loan""")
 
 
-def expect_pulls(library, title, expected_titles):
+def wait_and_pull(library, title, expected_titles):
     """Has reader n wait for `title`, in place of all other holds. Then lends the first pull."""
     psql(f"""
         update hold set ended_by = library_id;
@@ -41,7 +41,7 @@ def expect_pulls(library, title, expected_titles):
 
 
 def most_titles_have_no_copy(library, _desk):
-    expect_pulls(library, "case when n <= 19900 then 900000 + n else 200000 + n end", range(219901, 220001))
+    wait_and_pull(library, "case when n <= 19900 then 900000 + n else 200000 + n end", range(219901, 220001))
 
 
 def most_copies_are_out(library, desk):
@@ -51,32 +51,31 @@ def most_copies_are_out(library, desk):
             select 'single-' || n, n, {library}, n, now() from generate_series(100001, 119900) n
           returning barcode)
         update volume set due_at = now() where barcode in (select barcode from lent)""")
-    expect_pulls(library, "100000 + n", range(119901, 120001))
+    wait_and_pull(library, "100000 + n", range(119901, 120001))
     assert len(list_all(desk, "/loans")) == 19902
 
 
 def most_readers_wait_behind_another_in_a_bound_volume(library, _desk):
-    expect_pulls(library, "500001 - n", range(500000, 480000, -1000))
+    wait_and_pull(library, "500001 - n", range(500000, 480000, -1000))
 
 
 def every_bound_work_has_a_spare(library, _desk):
-    expect_pulls(library, "400000 + n", range(400001, 400101))
+    wait_and_pull(library, "400000 + n", range(400001, 400101))
 
 
 def every_title_has_six_copies(library, _desk):
-    expect_pulls(library, "n", range(1, 101))
+    wait_and_pull(library, "n", range(1, 101))
 
 
 def everyone_is_in_one_line(library, _desk):
-    expect_pulls(library, "2", [2])
+    wait_and_pull(library, "2", [2])
 
 
 run([
-    a_million_titles_arrive,
     most_titles_have_no_copy,
     most_copies_are_out,
     most_readers_wait_behind_another_in_a_bound_volume,
     every_bound_work_has_a_spare,
     every_title_has_six_copies,
     everyone_is_in_one_line,
-])
+], set_up=add_titles_of_each_shape)

@@ -1,16 +1,9 @@
 """Lends a volume while a hold on another of its works has an id but isn't saved. slow/run runs this."""
-import os
-import subprocess
 import time
 from concurrent.futures import ThreadPoolExecutor
 
-from crowd import ADMIN, PORTS, add_library, add_title, add_volume, run, send
-
-
-def add_hold(desk, title, reader, port):
-    status, hold = send(desk, "POST", f"/titles/{title}/holds", {"reader": reader}, port)
-    assert status == 201, hold
-    return hold["id"]
+from support.harness import ADMIN, PORTS, add_hold, add_library, add_title, add_volume, run, send
+from support.rows import psql
 
 
 def a_slow_hold_isnt_ahead_of_a_reader_who_took_its_only_copy(library, desk):
@@ -19,22 +12,22 @@ def a_slow_hold_isnt_ahead_of_a_reader_who_took_its_only_copy(library, desk):
     add_volume("bound", library, [a, b])
 
     # In a small table, Postgres would see a conflict between any two writes.
-    psql = ["psql", "-q", os.environ["DATABASE_URL"], "-c"]
-    subprocess.run(psql + [f"""
+    psql(f"""
         insert into hold (title_id, library_id, reader)
           select {between}, {library}, n from generate_series(1, 20000) n;
-        analyze hold"""], check=True)
+        analyze hold""")
 
     # While South's row is locked, a hold of its own gets an id and then has to wait. The
     # next goes to the other server, since on the same one it would wait its turn.
-    lock = f"select id from library where id = {south} for update; select pg_sleep(3)"
-    with subprocess.Popen(psql + [lock], stdout=subprocess.DEVNULL), ThreadPoolExecutor(1) as pool:
+    with ThreadPoolExecutor(2) as pool:
+        lock = pool.submit(psql, f"select id from library where id = {south} for update; select pg_sleep(3)")
         time.sleep(1)
         slow_hold = pool.submit(add_hold, south_desk, b, "bo", PORTS[0])
         time.sleep(0.5)
         served = add_hold(desk, a, "ann", PORTS[1])
         status, loan = send(ADMIN, "POST", f"/titles/{a}/loans", {"barcode": "bound"})
         assert not slow_hold.done()
+        lock.result()
 
     assert status == 201, loan
     assert served < slow_hold.result(), "bo asked first, and the only copy went to ann"

@@ -1,69 +1,14 @@
 #!/usr/bin/env python3
-"""Runs two copies of the built server on one database, with crowds of callers and large requests."""
-import contextlib
+"""Sends crowds of callers and large requests to two built servers that share a database."""
 import http.client
-import json
-import os
 import secrets
-import subprocess
 import time
 import urllib.parse
 from concurrent.futures import ThreadPoolExecutor
 
-ADMIN = secrets.token_hex(16)
-PORTS = [int(os.environ["PORT"]), int(os.environ["PORT"]) + 1]
-
-
-def send(token, method, path, body=None, port=None):
-    connection = http.client.HTTPConnection("127.0.0.1", port or secrets.choice(PORTS), timeout=60)
-    headers = {"Authorization": f"Bearer {token}", "Content-Type": "application/json"}
-    connection.request(method, path, None if body is None else json.dumps(body), headers)
-    response = connection.getresponse()
-    text = response.read()
-    connection.close()
-    return response.status, json.loads(text) if text else None
-
-
-def call(token, method, path, body=None):
-    status, reply = send(token, method, path, body)
-    assert status < 300, (method, path, status, reply)
-    return reply
-
-
-def call_within(seconds, token, method, path, body=None):
-    started = time.monotonic()
-    reply = call(token, method, path, body)
-    took = time.monotonic() - started
-    assert took < seconds, f"{method} {path} took {took:.1f} s"
-    return reply
-
-
-def psql(statements):
-    """Runs the statements as one transaction, as another program would."""
-    command = ["psql", "-q1", "-v", "ON_ERROR_STOP=1", "-f", "-", os.environ["DATABASE_URL"]]
-    subprocess.run(command, input=statements, text=True, check=True)
-
-
-def together(function, items):
-    with ThreadPoolExecutor(32) as pool:
-        return list(pool.map(function, items))
-
-
-def add_library(name):
-    library = call(ADMIN, "POST", "/libraries", {"name": name})["id"]
-    account = {"name": name, "role": "librarian", "library_id": library}
-    account_id = call(ADMIN, "POST", "/accounts", account)["id"]
-    return library, call(ADMIN, "POST", f"/accounts/{account_id}/token")["token"]
-
-
-def add_title(library, number, heading="A work"):
-    record = {"library_id": library, "record_number": number, "name": heading, "author": heading}
-    return call(ADMIN, "POST", "/titles", record)["id"]
-
-
-def add_volume(barcode, owner, titles):
-    volume = {"barcode": barcode, "owner_id": owner, "tray": "T" * 64, "title_ids": titles}
-    return call(ADMIN, "POST", "/volumes", volume)
+from support.harness import (
+    ADMIN, PORTS, add_hold, add_library, add_title, add_volume, call, list_all, run, send, together,
+)
 
 
 def every_owner_withdraws_at_once(library, desk):
@@ -195,20 +140,6 @@ def a_library_is_renamed_while_its_readers_join_a_line(library, desk):
     assert call(other_desk, "GET", f"/titles/{title}")["line"] == holds
 
 
-def list_all(token, path):
-    page = call(token, "GET", path)
-    items = page["items"]
-    while "next" in page:
-        assert len(page["items"]) == 100
-        page = call(token, "GET", f"{path}?after={page['next']}")
-        items += page["items"]
-    return items
-
-
-def add_hold(desk, title, reader):
-    return call(desk, "POST", f"/titles/{title}/holds", {"reader": reader})["id"]
-
-
 def every_copy_is_lent_twice_and_withdrawn_at_once(library, desk):
     title = add_title(library, "set-text")
     barcodes = [f"set-text-{n}" for n in range(48)]
@@ -310,45 +241,6 @@ def a_list_goes_while_other_volumes_arrive(library, desk):
 
     refused = [{"barcode": barcodes[-1], "reason": "last_copy", "last_copy_of": [title]}]
     assert sent.result() == {"withdrawn": barcodes[:-1], "refused": refused}
-
-
-def wait_until_up(port):
-    for _ in range(300):
-        try:
-            connection = http.client.HTTPConnection("127.0.0.1", port, timeout=5)
-            connection.request("GET", "/healthz")
-            if connection.getresponse().status == 200:
-                return
-        except OSError:
-            pass
-        time.sleep(0.1)
-    raise SystemExit(f"no server came up on port {port}")
-
-
-@contextlib.contextmanager
-def running_servers():
-    servers = []
-    with open("server.log", "w") as log:
-        try:
-            for port in PORTS:
-                settings = dict(os.environ, PORT=str(port), ADMIN_TOKEN=ADMIN)
-                servers.append(subprocess.Popen([os.environ["PROGRAM"]], env=settings, stderr=log))
-            for port in PORTS:
-                wait_until_up(port)
-            yield
-        finally:
-            for server in servers:
-                server.terminate()
-                server.wait()
-
-
-def run(checks):
-    with running_servers():
-        library, desk = add_library("North")
-        for check in checks:
-            started = time.monotonic()
-            check(library, desk)
-            print(f"{check.__name__}: {time.monotonic() - started:.1f} s")
 
 
 if __name__ == "__main__":

@@ -4,27 +4,14 @@ import contextlib
 import random
 import subprocess
 
-from crowd import ADMIN, add_title, call, call_within, psql, run, send, together
+from support.harness import ADMIN, add_title, call, call_within, run, send, together
+from support.rows import add_copies, numbered_titles, psql
 
 
-def add_copies(library, barcodes, titles, state="shelved"):
-    """Adds volumes that each hold all of the titles, and are shelved, withdrawn or out."""
-    listed = f"unnest(array{barcodes}::text[]) barcode"
-    withdrawn_at, due_at = ["now()" if state == name else "null" for name in ["withdrawn", "out"]]
-    psql(f"""
-        insert into volume (barcode, owner_id, tray, withdrawn_at, due_at)
-          select barcode, {library}, 'T', {withdrawn_at}, {due_at} from {listed};
-        insert into volume_title
-          select barcode, id, at from {listed}, unnest(array{titles}) with ordinality work (id, at);
-        insert into loan (barcode, title_id, library_id, reader, due_at)
-          select barcode, {titles[0]}, {library}, 'ann', now() from {listed} where {due_at} is not null""")
-
-
-def other_volumes_arrive(library, _desk):
+def add_other_volumes(library, _desk):
     """In an empty depot, Postgres finds a spare quickly by looking through all that's on the shelf."""
     psql(f"""
-        insert into title (library_id, record_number, name, search_text)
-          select {library}, n, n, n from generate_series(1, 5000) n;
+        {numbered_titles(library, 5000)};
         insert into volume (barcode, owner_id, tray) select id, {library}, 'T' from title;
         insert into volume_title select id, id, 0 from title;
         analyze title, volume, volume_title""")
@@ -104,9 +91,8 @@ def lists_of_any_shape(library, desk):
 
 if __name__ == "__main__":
     run([
-        other_volumes_arrive,
         every_copy_of_an_anthology,
         twelve_thousand_copies_go_in_order,
         the_database_checks_every_work_of_a_large_withdrawal,
         lists_of_any_shape,
-    ])
+    ], set_up=add_other_volumes)

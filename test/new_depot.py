@@ -1,24 +1,15 @@
 #!/usr/bin/env python3
 """Uses a depot that has just been filled, before Postgres has counted its rows. It needs psql."""
-import secrets
-
-from crowd import ADMIN, add_hold, add_title, add_volume, call_within, psql, run, together
-from many_copies import add_copies
-
-
-def nothing_is_counted(_library, _desk):
-    """Otherwise Postgres would do that within a minute, and hide a slow plan."""
-    for table in ["title", "volume", "volume_title", "hold", "loan"]:
-        psql(f"alter table {table} set (autovacuum_enabled = false)")
+from support.harness import add_hold, add_title, add_volume, run
+from support.rows import count_rows, stop_counting_rows
+from support.timed import every_route_is_quick, expect_pulls
 
 
-def expect_pulls(seconds, expected):
-    """`expected` has each pull's title and barcode."""
-    items = call_within(seconds, ADMIN, "GET", "/pulls")["items"]
-    assert [(item["title_id"], item["barcode"]) for item in items] == expected, items
+def set_up(_library, _desk):
+    stop_counting_rows()
 
 
-def titles_arrive_through_the_routes(library, desk):
+def the_pulls_are_quick_while_titles_arrive(library, desk):
     for n in range(1, 3001):
         title = add_title(library, str(n))
         add_volume(f"single-{n}", library, [title])
@@ -27,50 +18,15 @@ def titles_arrive_through_the_routes(library, desk):
             expect_pulls(2, [(first, f"single-{first}") for first in range(1, 101)])
 
 
-def every_route_is_quick(library, desk):
-    """Adds a large bound volume, a long run and long lines, and then calls what reads or changes them."""
-    name = secrets.token_hex(4)
-    journal, twin, *works = together(lambda n: add_title(library, f"{name}-{n}"), range(1002))
-    bound, issues = [f"{name}-bound-{n}" for n in range(6)], [f"{name}-issue-{n}" for n in range(4000)]
-    add_copies(library, bound, works)
-    add_copies(library, issues[:2000], [journal])
-    add_copies(library, issues[2000:3500], [twin])
-    add_copies(library, issues[3500:], [twin], "out")
-    psql(f"""
-        insert into hold (title_id, library_id, reader)
-          select id, {library}, 'ann' from unnest(array{works}) id
-          union all select id, {library}, n::text from unnest(array{[journal, twin]}) id, generate_series(1, 1000) n""")
-
-    for token, method, path, body in [
-        (ADMIN, "GET", "/pulls", None),
-        (ADMIN, "GET", "/loans", None),
-        (desk, "GET", f"/titles/{journal}", None),
-        (desk, "GET", f"/volumes/{bound[0]}", None),
-        (desk, "GET", f"/volumes/{bound[0]}/withdrawal", None),
-        (desk, "POST", f"/volumes/{bound[0]}/withdrawal", None),
-        (desk, "POST", "/withdrawals", {"barcodes": bound[1:3] + issues[:498]}),
-        (ADMIN, "POST", f"/titles/{works[0]}/loans", {"barcode": bound[3]}),
-        (ADMIN, "POST", f"/volumes/{bound[3]}/return", None),
-        (ADMIN, "PUT", f"/volumes/{bound[4]}/titles", {"title_ids": works[::-1]}),
-        (ADMIN, "POST", f"/volumes/{bound[5]}/relink", {"from_title_id": works[0], "to_title_id": twin}),
-        (ADMIN, "PUT", f"/volumes/{bound[5]}/tray", {"tray": "T2"}),
-        (desk, "POST", f"/titles/{journal}/holds", {"reader": "bo"}),
-        (desk, "DELETE", f"/titles/{journal}/holds/bo", None),
-        (ADMIN, "POST", f"/titles/{journal}/merge", {"duplicate_id": twin}),
-    ]:
-        call_within(2, token, method, path, body)
-
-
-def rows_are_counted(_library, _desk):
-    """What arrives after this makes the counts stale."""
-    psql("analyze title, volume, volume_title, hold, loan")
+def every_route_is_quick_with_stale_counts(library, desk):
+    """The rows that the check adds come after the count."""
+    count_rows()
+    every_route_is_quick(library, desk)
 
 
 if __name__ == "__main__":
     run([
-        nothing_is_counted,
-        titles_arrive_through_the_routes,
+        the_pulls_are_quick_while_titles_arrive,
         every_route_is_quick,
-        rows_are_counted,
-        every_route_is_quick,
-    ])
+        every_route_is_quick_with_stale_counts,
+    ], set_up=set_up)
