@@ -1,4 +1,4 @@
-// Waiting for the depot doesn't cost a reader their turn (rule 18 in NOTES.md).
+// Waiting for the depot doesn't cost a reader their turn (rule 1 in NOTES.md).
 //
 // A hold's place is settled when it's saved, and those that wait for the database get through in
 // any order. So on each server, a new hold goes through these steps:
