@@ -10,7 +10,7 @@ import ./access { Barcode, Librarian, Login, TitleId }
 import ./database
 import ./fields { PathCode }
 import ./shelf
-import ./withdrawal_list_rule { WithdrawalList, Ruling }
+import ./withdrawal_list_rule { Ruling, WithdrawalList }
 import ./withdrawal_rule { Candidate }
 import ./writes
 
@@ -87,13 +87,14 @@ fn load_list(edit tx: Tx, sent: [Text]) -> WithdrawalList {
   WithdrawalList { candidates, spared: Set.of(with_spares(edit tx, works.keys(), codes)) }
 }
 
-// One of a work's last few barcodes is usually a spare, so that many are looked up first. Past one
-// volume's worth of works, it's quicker to go straight to the full search. These only affect the
-// time, since the full search finds every spare that the shortcut does.
+// One of a work's last few copies by barcode is usually a spare, so a shortcut looks those up. Past
+// one volume's worth of works, it's quicker to go straight to the full search. Both numbers only
+// affect the time, since the full search finds every spare that the shortcut does.
 const shortcut_copies = 4
 const shortcut_works = 1000
 
-// One of the list's works, numbered from 1.
+// One of the list's works, numbered from 1. A condition on these calls the row `wanted`, after this
+// type.
 data Wanted is Row { id: TitleId, number: Int }
 
 // Returns the works that have a copy on the shelf which isn't listed.
