@@ -23,19 +23,13 @@ data Pull is Json, Row {
 
 // The pulls are one statement, which is built in three stages: `first_readers`, `with_unbound_copy`
 // and `with_best_copy`. A stage has to be valid SQL by itself, so each selects from the one before.
+// There are no more than that, since each one adds a little to the time that it takes to plan.
 //
 // For speed, the stages look rows up one at a time, and give Postgres no join to choose. They keep
 // the first readers in the page's order, so that copies are only chosen until the page is full.
 fn list_pulls(cataloger: Cataloger, edit tx: Tx, paging: Paging) -> Page<Pull> {
   database.plan_for_lookups(edit tx)
-
-  pulls: sql.Rows<Pull> = """
-    select chosen.title_id, chosen.hold_id, chosen.library_id, chosen.barcode,
-      (select title.name from {access.titles()} where title.id = chosen.title_id) as name,
-      (select volume.tray from {access.volumes()} where volume.barcode = chosen.barcode) as tray
-    from {with_best_copy(cataloger)} chosen
-    """
-  tx.page<Pull>(pulls, "hold_id", paging.page())
+  tx.page<Pull>(with_best_copy(cataloger), "hold_id", paging.page())
 }
 
 // ## Who is waiting
@@ -65,16 +59,12 @@ data FirstReader is Row {
   asker: Text,  // The same as JSON, to compare with `readers_by_last_copy`.
 }
 
-// The first reader of each title that has a copy on the shelf, in the order that they asked.
-// `offset 0` has Postgres sort them before it looks anything up.
+// The first reader of each title, in the order that they asked. `offset 0` has Postgres sort them
+// before it looks anything up.
 fn first_readers(cataloger: Cataloger) -> sql.Rows<FirstReader> {
   """
-    select * from (
-      select waiting.*, to_jsonb(waiting) as asker from {waiting(cataloger)} waiting
-      where waiting.place = 1 order by waiting.hold_id offset 0) head
-    where (
-      select 1 from {shelf.shelved_links()} link
-      where link.title_id = head.title_id limit 1) is not null
+    select waiting.*, to_jsonb(waiting) as asker from {waiting(cataloger)} waiting
+    where waiting.place = 1 order by waiting.hold_id offset 0
     """
 }
 
@@ -88,6 +78,8 @@ data Tried is Row { reader: FirstReader, unbound: Barcode? }
 // A shortcut, which saves ranking every copy of a long run. A copy with no other work in it can't
 // be bettered, and no earlier reader can need it. So this looks for one among the title's first few
 // on the shelf. `offset 0` has Postgres sort the barcodes first, and look up only those few.
+//
+// Titles with nothing on the shelf are dropped first, which only saves time too.
 fn with_unbound_copy(cataloger: Cataloger) -> sql.Rows<Tried> {
   """
     select head.*, found.barcode as unbound
@@ -105,17 +97,20 @@ fn with_unbound_copy(cataloger: Cataloger) -> sql.Rows<Tried> {
         select 1 from {access.links()} other
         where other.barcode = early.barcode and other.title_id <> head.title_id limit 1) is null
       limit 1) found on true
+    where (
+      select 1 from {shelf.shelved_links()} link
+      where link.title_id = head.title_id limit 1) is not null
     """
 }
-
-data Chosen is Row { title_id: TitleId, hold_id: HoldId, library_id: LibraryId, barcode: Barcode }
 
 // Of the copies on the shelf that no other reader needs earlier, takes the one with the fewest
 // works, and then the first barcode. A title that has none is left out. If the shortcut found a
 // copy, the last `limit` keeps the union's second half from being run.
-fn with_best_copy(cataloger: Cataloger) -> sql.Rows<Chosen> {
+fn with_best_copy(cataloger: Cataloger) -> sql.Rows<Pull> {
   """
-    select head.title_id, head.hold_id, head.library_id, best.barcode
+    select head.title_id, head.hold_id, head.library_id, best.barcode,
+      (select title.name from {access.titles()} where title.id = head.title_id) as name,
+      (select volume.tray from {access.volumes()} where volume.barcode = best.barcode) as tray
     from {with_unbound_copy(cataloger)} head cross join lateral (
       (select head.unbound as barcode where head.unbound is not null)
       union all
